@@ -1,0 +1,25 @@
+# Notes
+
+## Open questions
+SPEC.md is a brief, so these were decided here. The owner may want them otherwise.
+
+- **What is the record layout?** None was given. legacy/records.py defines one, and its field widths
+  are the program's only limits.
+- **Does one refused change stop the rest of its order?** Yes. Applying half of a swap would ship both
+  the picked goods and their replacement. Other orders in the same file go ahead.
+- **Is the sequence of lines part of a request?** No. There's no record that moves a line, and a picked
+  line can't be deleted and inserted again, so a request that only rearranges lines is unchanged.
+- **Is a component's quantity for one bundle or for all of them?** For all of them: it's the number of
+  units to pick. Changing a bundle's quantity doesn't change its components.
+- **May picked units pass from one line to another?** No, since no record can do that. Merging two
+  picked lines of one SKU, or moving a picked component out of its bundle, is refused.
+
+## Rules that always hold
+1. Applying an accepted amendment gives exactly the items and quantities that I requested.
+2. Units that are already picked are never canceled.
+3. No step leaves a component without its bundle, or puts it under another bundle.
+4. An order that I didn't change gets no records.
+5. A request is refused only if there's no way to meet it without canceling picked units, and then
+   the order gets no records.
+6. No record goes out unless the old reader gets the same goods from both writers' records for
+   every accepted order.
