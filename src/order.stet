@@ -1,5 +1,6 @@
 // An order as the warehouse holds it: a list of lines, in which each component belongs to the
 // nearest bundle above it.
+part edits
 
 // These limits are the widths of a record's fields (legacy/records.py).
 pub const max_lines = 999
@@ -17,6 +18,9 @@ pub type Kind = item | bundle | component
 // What a line asks for.
 pub data Goods { sku: Sku, kind: Kind, quantity: Quantity }
 pub data Line { goods: Goods, picked: Picked = 0 }
+
+// No edit can change this part of a line.
+pub fn Goods.product(self) -> (Str, Kind) { (@sku, @kind) }
 
 pub type Order { pub readonly lines: List<Line> }
   claim @lines.size <= max_lines

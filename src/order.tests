@@ -1,4 +1,4 @@
-import ./samples { lines, order_of }
+import ./samples { line, lines, order_of }
 
 test "lines that no warehouse could hold aren't an order" {
   expect order_of("+MUG:1") fails :orphan(0)
@@ -27,4 +27,35 @@ test "any other difference does" {
     "",
   )
   expect not order_of("TEA:1 *KIT:1 +MUG:1 *BOX:1").has_same_goods(order_of(other))
+}
+
+fn after(action: Action, index: Size, word: Str) -> List<Line> {
+  var order = order_of("TEA:5/3 JAM:1 *KIT:1 +MUG:2")
+  order.apply(Edit { action, index, goods: line(word).goods })
+  order.lines
+}
+
+test "safe edits are made" {
+  expect after(:insert, 0, "OAT:1") == lines("OAT:1 TEA:5/3 JAM:1 *KIT:1 +MUG:2")
+  expect after(:insert, 3, "+LID:1") == lines("TEA:5/3 JAM:1 *KIT:1 +LID:1 +MUG:2")
+  expect after(:insert, 4, "*BOX:1") == lines("TEA:5/3 JAM:1 *KIT:1 +MUG:2 *BOX:1")
+  expect after(:delete, 1, "JAM:1") == lines("TEA:5/3 *KIT:1 +MUG:2")
+  expect after(:delete, 3, "+MUG:2") == lines("TEA:5/3 JAM:1 *KIT:1")
+  expect after(:set_quantity, 0, "TEA:3") == lines("TEA:3/3 JAM:1 *KIT:1 +MUG:2")
+}
+
+test "unsafe edits are not" {
+  expect after(:delete, 0, "TEA:5") fails :cancels_picks
+  expect after(:set_quantity, 0, "TEA:2") fails :cancels_picks
+  expect after(:delete, 2, "*KIT:1") fails :breaks_bundle
+  expect after(:insert, 3, each("OAT:1", "*BOX:1")) fails :breaks_bundle
+  expect after(:insert, each(0, 2), "+LID:1") fails :breaks_bundle
+  expect after(:insert, 5, "OAT:1") fails :wrong_position
+  expect after(each(:delete, :set_quantity), each(0, 4), "JAM:1") fails :wrong_position
+}
+
+test "a full order takes no more lines" {
+  var order = order_of("TEA:1 ".repeat(999))
+  step = Edit { action: :insert, index: 0, goods: line("JAM:1").goods }
+  expect order.apply(step) fails :order_is_full
 }
