@@ -19,6 +19,12 @@ pub spec fn edited(lines: [Line], step: Edit) -> [Line] {
   }
 }
 
+// What a series of edits does, when each is made to the lines that the one before it left.
+pub spec fn replayed(lines: [Line], steps: [Edit]) -> [Line] {
+  last = steps.last() else return lines
+  edited(replayed(lines, steps[..steps.size - 1]), last)
+}
+
 pub spec fn picked_total(lines: [Line]) -> Int { lines.sum(line => Int(line.picked)) }
 
 spec fn is_component_of(lines: [Line], component: Int, bundle: Int) -> Bool {
