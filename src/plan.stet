@@ -4,6 +4,18 @@ import ./order { Edit, Goods, Line, replayed }
 
 pub type Change = kept(line: Line, wanted: Goods) | removed(Line) | added(Goods)
 
+pub fn Change.cancels_picks(self) -> Bool {
+  match self {
+    :kept(line, wanted) => wanted.quantity < line.picked
+    :removed(line) => line.picked > 0
+    :added(_) => false
+  }
+}
+
+pub fn Change.needs_edit(self) -> Bool {
+  not (self is :kept(line, wanted) and wanted == line.goods)
+}
+
 pub spec fn lines_before(plan: [Change]) -> [Line] {
   plan.flat_map(change => match change {
     :kept(line, _) | :removed(line) => [line]
@@ -54,7 +66,7 @@ pub fn edits_for(plan: [Change]) -> List<Edit> {
     match change {
       :removed(_) => continue
       :added(goods) => edits.push(Edit { action: :insert, index: lines_above, goods })
-      :kept(line, goods) => if goods != line.goods {
+      :kept(line, goods) => if change.needs_edit() {
         edits.push(Edit { action: :set_quantity, index: lines_above, goods })
       }
     }
