@@ -66,7 +66,7 @@ pub fn edits_for(plan: [Change]) -> List<Edit> {
     match change {
       :removed(_) => continue
       :added(goods) => edits.push(Edit { action: :insert, index: lines_above, goods })
-      :kept(line, goods) => if change.needs_edit() {
+      :kept(_, goods) => if change.needs_edit() {
         edits.push(Edit { action: :set_quantity, index: lines_above, goods })
       }
     }
