@@ -1,5 +1,5 @@
 import ./order { Action }
-import ./samples { line, lines, order_of }
+import ./samples { Entries, Entry, Few, generated_order, line, lines, order_of }
 
 fn decision(current: Str, requested: Str) -> Decision {
   decide(order_of(current), order_of(requested))
@@ -44,4 +44,79 @@ test "the check refuses edits that are unsafe or give other goods" {
   expect not passes_check("TEA:4", :set_quantity, "TEA:3")
   expect not passes_check("TEA:2", :set_quantity, "TEA:2")
   expect not passes_check("", :delete, "TEA:5")
+}
+
+// The model tries every way to keep or remove each line, and calls none of the writer's code.
+data Score { refusals: Int, records: Int }
+
+fn Score.plus(self, other: Score) -> Score {
+  Score { refusals: @refusals + other.refusals, records: @records + other.records }
+}
+
+fn inside(entry: Entry) -> List<Entry> {
+  units = entry.components else return []
+  units.map(head => Entry { head, components: none })
+}
+
+fn picks_on(entry: Entry) -> Int {
+  if entry.components is none { entry.head.picked() } else { 0 }
+}
+
+fn best_score(current: [Entry], requested: [Entry]) -> Score {
+  first = current.first()
+    else return Score { refusals: 0, records: requested.sum(entry => 1 + inside(entry).size) }
+
+  removal = Score { refusals: if picks_on(first) > 0 { 1 } else { 0 }, records: 1 }
+  var scores: List<Score> = [
+    removal.plus(best_score(inside(first), [])).plus(best_score(current[1..], requested)),
+  ]
+  for at, wanted in requested {
+    if wanted.head.name != first.head.name { continue }
+    if (wanted.components is none) != (first.components is none) { continue }
+    head = Score {
+      refusals: if wanted.head.quantity < picks_on(first) { 1 } else { 0 },
+      records: if wanted.head.quantity == first.head.quantity { 0 } else { 1 },
+    }
+
+    var others = copy requested
+    _ = others.remove(at)
+    scores.push(
+      head.plus(best_score(inside(first), inside(wanted))).plus(best_score(current[1..], others))
+    )
+  }
+
+  scores.min_by(score => (score.refusals, score.records)) else panic("removal is always a choice")
+}
+
+fn expect_best(current: [Entry], requested: [Entry]) {
+  best = best_score(current, requested)
+  match decide(generated_order(current, true), generated_order(requested, false)) {
+    :accepted(amendment) => expect best == Score { refusals: 0, records: amendment.edits.size }
+    :refused(refusals) => expect refusals.size == best.refusals
+  }
+}
+
+test "it refuses as little and edits as little as trying every match does" (
+  current: Entries,
+  requested: Entries,
+) {
+  expect_best(current, requested)
+}
+
+// Unrelated orders are mostly refused, so this one asks for the same lines with new quantities.
+test "and so it does when the request is close to the order" (
+  current: Entries,
+  quantities: List<Few>,
+) {
+  var requested = current.reversed(), left = copy quantities
+  for edit entry in requested {
+    if left.pop() is some(quantity) { entry.head.quantity = quantity }
+    if edit entry.components is some(units) {
+      for edit unit in units {
+        if left.pop() is some(quantity) { unit.quantity = quantity }
+      }
+    }
+  }
+
+  expect_best(current, requested)
 }

@@ -20,3 +20,36 @@ fn number(digits: Str) -> Int { digits.to_int() else panic("not a number") }
 pub fn lines(words: Str) -> List<Line> { words.words().map(word => line(word)) }
 
 pub fn order_of(words: Str) -> Order { Order.of(lines(words)) }
+
+// Generated orders use two SKUs and small numbers, so that lines often compete for a match.
+pub type Name = a | b
+pub type Few = Int where 1 <= it <= 3
+pub data Unit { name: Name, quantity: Few, is_started: Bool, picks: Few }
+pub type Units = List<Unit> where it.size <= 3
+
+// It's a bundle if it has a list of components.
+pub data Entry { head: Unit, components: Units? }
+pub type Entries = List<Entry> where it.size <= 5
+
+pub fn Unit.picked(self) -> Int {
+  if @is_started { min(@picks, @quantity) } else { 0 }
+}
+
+// A request has no picks.
+pub fn generated_order(entries: [Entry], has_picks: Bool) -> Order {
+  var words = List<Text>()
+  for entry in entries {
+    if entry.components is some(components) {
+      words.push("*{entry.head.name.name}:{entry.head.quantity}")
+      for unit in components { words.push("+" + unit.word(has_picks)) }
+    } else {
+      words.push(entry.head.word(has_picks))
+    }
+  }
+
+  order_of(words.join(" "))
+}
+
+fn Unit.word(self, has_picks: Bool) -> Text {
+  "{@name.name}:{@quantity}/{if has_picks { @picked() } else { 0 }}"
+}
