@@ -1,0 +1,75 @@
+// Runs both writers on a request, and has the old reader apply what each of them wrote.
+import ./amendment { Decision }
+import ./legacy { Legacy }
+import ./order { Order, OrderId }
+import ./records
+
+pub data Request { id: OrderId, current: Order, requested: Order }
+
+// One writer's records, and what the old reader made of them.
+pub data Trial { records: List<Text>, final: Order, canceled_picks: Size }
+
+pub type Comparison {
+  pub readonly request: Request,
+  pub readonly decision: Decision,
+  pub readonly new_writer: Trial,
+  pub readonly old_writer: Trial,
+}
+  claim if @decision is :accepted(_) {
+    @new_writer.final.has_same_goods(@request.requested)
+      and @old_writer.final.has_same_goods(@request.requested)
+  }
+
+  claim if @decision is :refused(_) { @new_writer.records.is_empty() }
+  claim @new_writer.canceled_picks == 0
+
+// The old programs and the new one don't agree, or Python didn't answer. No input should cause it.
+pub data ComparisonFailed { id: OrderId, reason: Text }
+
+pub fn Comparison.of(request: Request) -> Comparison {
+  claim if succeeds { result.request == request }
+  claim if succeeds and request.current.has_same_goods(request.requested) {
+    result.new_writer.records.is_empty()
+  }
+
+  decision = amendment.decide(request.current, request.requested)
+  (new_records, expected) = match decision {
+    :accepted(accepted) => (records.encode(request.id, accepted.edits), accepted.final)
+    :refused(_) => (List<Text>(), request.current)
+  }
+
+  new_writer = trial(request, new_records)
+  if new_writer.final != expected or new_writer.canceled_picks > 0 {
+    fail failure(request, "the old reader didn't do what the new writer meant")
+  }
+
+  :ok(old_records) = Legacy.write(request.id, request.current.lines, request.requested.lines)
+    else fail failure(request, "the old writer didn't answer")
+  old_writer = trial(request, old_records)
+  if not old_writer.final.has_same_goods(request.requested) {
+    fail failure(request, "the old writer didn't give the requested goods")
+  }
+
+  Comparison { request, decision, new_writer, old_writer }
+}
+
+fn trial(request: Request, written: [Text]) -> Trial {
+  claim if succeeds { result.records == written }
+
+  :ok(reading) = Legacy.apply(request.id, request.current.lines, written)
+    else fail failure(request, "the old reader didn't answer")
+  match reading {
+    :rejected(reason) => fail failure(request, "the old reader rejected {reason}")
+    :applied(applied) => {
+      final = Order.of(applied.lines) catch _ {
+        fail failure(request, "the old reader left an invalid order")
+      }
+
+      Trial { records: copy written, final, canceled_picks: applied.canceled_picks }
+    }
+  }
+}
+
+fn failure(request: Request, reason: Str) -> ComparisonFailed {
+  ComparisonFailed { id: request.id, reason }
+}
