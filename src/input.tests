@@ -1,0 +1,67 @@
+import ./samples { order_of }
+
+test "bundles are flattened into lines" {
+  source = `
+    [{"order": "A1",
+    "current": [{"sku": "TEA", "quantity": 5, "picked": 3},
+      {"sku": "KIT", "quantity": 1, "components": [{"sku": "MUG", "quantity": 2, "picked": 1}]}],
+    "requested": [{"sku": "BOX", "quantity": 1, "components": []}, {"sku": "TEA", "quantity": 4},
+      {"sku": "KIT", "quantity": 2, "components": [{"sku": "MUG", "quantity": 4}]}]}]
+    `
+  expect parse_requests(source) == [
+    Request {
+      id: "A1",
+      current: order_of("TEA:5/3 *KIT:1 +MUG:2/1"),
+      requested: order_of("*BOX:1 TEA:4 *KIT:2 +MUG:4"),
+    },
+  ]
+}
+
+fn problem_in(source: Str) -> Text {
+  _ = parse_requests(source) catch e { return e.message }
+  "none"
+}
+
+fn problem(current: Str, requested: Str = "") -> Text {
+  problem_in(`[{"order": "A1", "current": [` + current + `], "requested": [` + requested + "]}]")
+}
+
+test "picks have to be stated, and possible" {
+  expect problem(`{"sku": "TEA", "quantity": 2}`)
+    == `"[0].current[0]": needs picked or components, and not both`
+  expect problem(`{"sku": "KIT", "quantity": 2, "picked": 0, "components": []}`)
+    == `"[0].current[0]": needs picked or components, and not both`
+  expect problem(`{"sku": "KIT", "quantity": 2, "components": [{"sku": "MUG", "quantity": 1}]}`)
+    == `"[0].current[0].components[0].picked": is needed`
+  expect problem(`{"sku": "TEA", "quantity": 2, "picked": -1}`)
+    == `"[0].current[0].picked": must be 0 to 999999`
+  expect problem(`{"sku": "TEA", "quantity": 2, "picked": 3}`)
+    == "order A1, current: line 1 has more units picked than ordered"
+  expect problem("", `{"sku": "TEA", "quantity": 2, "picked": 1}`)
+    == `"[0].requested[0]": line 1: the name at column 77 isn't allowed here`
+}
+
+test "every value has to fit its field" {
+  expect problem("", `{"sku": "TEA", "quantity": 0}`)
+    == `"[0].requested[0].quantity": must be 1 to 999999`
+  expect problem("", `{"sku": "TEA", "quantity": 1000000}`)
+    == `"[0].requested[0].quantity": must be 1 to 999999`
+  for sku in ["", "A B", "THÉ", "A\\n", "A".repeat(21)] {
+    expect problem("", `{"quantity": 1, "sku": "` + sku + `"}`)
+      == `"[0].requested[0].sku": must be 1 to 20 ASCII characters, with no spaces`
+  }
+
+  expect problem_in(`[{"order": "ABCDEFGHIJKLM", "current": [], "requested": []}]`)
+    == `"[0].order": must be 1 to 12 ASCII characters, with no spaces`
+  expect problem("", List<Text>.filled(1000, `{"sku": "TEA", "quantity": 1}`).join(","))
+    == "order A1, requested: there are 1000 lines, and records can only reach 999"
+}
+
+test "a missing request doesn't cancel the order" {
+  expect problem_in(`[{"order": "A1", "current": []}]`) == `"[0].requested": is needed`
+}
+
+test "an order can't be amended twice in one file" {
+  entry = `{"order": "A1", "current": [], "requested": []}`
+  expect problem_in("[{entry}, {entry}]") == "order A1 is listed twice"
+}
