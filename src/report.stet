@@ -1,0 +1,91 @@
+// Words the comparisons for people: each order's records or refused changes, and how the two
+// writers did.
+import ./amendment { Refusal }
+import ./comparison { Comparison, Trial }
+import ./order { Goods, Group, Order }
+
+type Status = amended | unchanged | refused
+
+fn status(compared: Comparison) -> Status {
+  match compared.decision {
+    :accepted(accepted) => if accepted.edits.is_empty() { :unchanged } else { :amended }
+    :refused(_) => :refused
+  }
+}
+
+pub fn text(comparisons: [Comparison]) -> Text {
+  var output = ""
+  for compared in comparisons {
+    output.add("Order {compared.request.id}: {status(compared).name}\n")
+    for line in details(compared) { output.add("  {line}\n") }
+    output.add("\n")
+  }
+
+  totals = Status.all.map(counted => {
+    "{comparisons.count(compared => status(compared) == counted)} {counted.name}"
+  })
+
+  output + "{comparisons.size.with_noun("order", "orders")}: {totals.join(", ")}\n"
+}
+
+fn details(compared: Comparison) -> List<Text> {
+  var lines = match compared.decision {
+    :accepted(_) => copy compared.new_writer.records
+    :refused(refusals) => refusals.map(refusal => refusal_text(compared.request.current, refusal))
+  }
+
+  lines.push("New writer: {trial_text(compared.new_writer)}")
+  lines.push("Old writer: {trial_text(compared.old_writer)}")
+  lines.append(final_orders(compared.new_writer.final, compared.old_writer.final))
+  lines
+}
+
+fn refusal_text(current: Order, refusal: Refusal) -> Text {
+  line = current.lines[refusal.index]
+  var name = copy line.goods.sku
+  if line.goods.kind == :component {
+    bundle = current.lines[..refusal.index].last_where(above => above.goods.kind == :bundle)
+      else panic("an order has no orphans")
+    name.add(" in bundle {bundle.goods.sku}")
+  }
+
+  change = if refusal.wanted is some(wanted) { "lowered to {wanted}" } else { "removed" }
+  "Line {refusal.index + 1}, {name}: can't be {change}, with {line.picked} of {line.goods.quantity} picked"
+}
+
+fn trial_text(trial: Trial) -> Text {
+  "{trial.records.size.with_noun("record", "records")}, "
+    + "{trial.canceled_picks.with_noun("picked unit", "picked units")} canceled"
+}
+
+fn final_orders(by_new: Order, by_old: Order) -> List<Text> {
+  if by_new.has_same_goods(by_old) { return ["Final orders: the same items and quantities"] }
+
+  var lines: List<Text> = ["Final orders: different"]
+  for group in only_in(by_new, by_old) {
+    lines.push("  Only with the new writer: {group_text(group)}")
+  }
+
+  for group in only_in(by_old, by_new) {
+    lines.push("  Only with the old writer: {group_text(group)}")
+  }
+
+  lines
+}
+
+// A group that's in both orders cancels out once for each time that it's in `other`.
+fn only_in(one: Order, other: Order) -> List<Group> {
+  var left = one.contents()
+  for group in other.contents() {
+    if left.find(group) is some(at) { _ = left.remove(at) }
+  }
+
+  left
+}
+
+fn group_text(group: Group) -> Text {
+  if group.head.kind == :item { return goods_text(group.head) }
+  "{goods_text(group.head)} ({group.components.map(goods => goods_text(goods)).join(", ")})"
+}
+
+fn goods_text(goods: Goods) -> Text { "{goods.sku} x{goods.quantity}" }
