@@ -23,3 +23,17 @@ SPEC.md is a brief, so these were decided here. The owner may want them otherwis
    the order gets no records.
 6. No record goes out unless the old reader gets the same goods from both writers' records for
    every accepted order.
+
+## Other rules
+- Lines that stay keep their sequence. A new line goes after the line before it in the request, or
+  after the whole bundle if that's a bundle.
+- Deletions come first, from the bottom up, and then insertions and new quantities, from the top down.
+- A line only matches one with the same SKU and kind, and a component only within its own bundle.
+  SKUs are compared exactly, including their case.
+- Two lines with one SKU stay two lines. The match that cancels picks on the fewest lines is chosen,
+  and a refusal lists those lines, numbered as in the current order.
+- A bundle has no picks of its own, and may have no components.
+- An empty `requested` list cancels the whole order. A missing one is an error.
+- A file is rejected whole if it has an unknown field, or lists an order twice.
+- `--out` replaces its file, even with nothing if there are no records. It can't be the input file.
+- Each call of the old writer or reader gets 60 seconds, and the run fails if one takes longer.
