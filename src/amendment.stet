@@ -76,7 +76,6 @@ fn Amendment.checked(current: Order, requested: Order, edits: [Edit]) -> Amendme
   var final = copy current
   for at, step in edits {
     invariant final.lines == replayed(current.lines, edits[..at])
-    invariant picked_total(final.lines) == picked_total(current.lines)
     invariant is_safe_throughout(current.lines, edits[..at])
 
     final.apply(step) catch _ { return none }

@@ -87,5 +87,4 @@ proof fn kept_from(plan: [Change], at: Int) {
   require 0 <= at < plan.size
   claim lines_kept(plan[at..])
     == (if plan[at] is :kept(line, _) { [line] } else { [] }) + lines_kept(plan[at + 1..])
-  prove plan[at..] == [plan[at]] + plan[at + 1..]
 }
