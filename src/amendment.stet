@@ -2,7 +2,7 @@
 // order, and the claims say that no Amendment can skip that trial.
 import ./matching
 import ./order { Edit, Line, Order, Quantity }
-import ./order { has_no_orphans, keeps_bundles, picked_total, replayed }
+import ./order { are_allowed, has_no_orphans, keeps_bundles, keeps_picks, picked_total, replayed }
 import ./plan { Change }
 
 pub type Amendment {
@@ -13,6 +13,7 @@ pub type Amendment {
 }
   // The edits give the requested items and quantities.
   claim replayed(@current.lines, @edits) == @final.lines and @final.has_same_goods(@requested)
+  claim are_allowed(@current.lines, @edits)
   claim is_safe_throughout(@current.lines, @edits)
 
 // No step cancels a picked unit, or parts a component from its bundle.
@@ -21,6 +22,7 @@ spec fn is_safe_throughout(lines: [Line], edits: [Edit]) -> Bool {
   earlier = edits[..edits.size - 1]
   is_safe_throughout(lines, earlier)
     and picked_total(replayed(lines, edits)) == picked_total(lines)
+    and keeps_picks(replayed(lines, earlier), last)
     and has_no_orphans(replayed(lines, edits))
     and keeps_bundles(replayed(lines, earlier), last)
 }
@@ -76,6 +78,7 @@ fn Amendment.checked(current: Order, requested: Order, edits: [Edit]) -> Amendme
   var final = copy current
   for at, step in edits {
     invariant final.lines == replayed(current.lines, edits[..at])
+    invariant are_allowed(current.lines, edits[..at])
     invariant is_safe_throughout(current.lines, edits[..at])
 
     final.apply(step) catch _ { return none }

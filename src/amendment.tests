@@ -46,6 +46,16 @@ test "the check refuses edits that are unsafe or give other goods" {
   expect not passes_check("", :delete, "TEA:5")
 }
 
+test "the check refuses a dip below the picks, even if the next edit undoes it" {
+  edits = ["TEA:2", "TEA:4"].map(word => Edit {
+    action: :set_quantity,
+    index: 0,
+    goods: line(word).goods,
+  })
+
+  expect Amendment.checked(order_of("TEA:5/3"), order_of("TEA:4"), edits) is none
+}
+
 // The model tries every way to keep or remove each line, and calls none of the writer's code.
 data Score { refusals: Int, records: Int }
 

@@ -56,13 +56,62 @@ pub spec fn keeps_bundles(lines: [Line], step: Edit) -> Bool {
   }
 }
 
+// True if every line with picks survives the edit, as the same product, with the same picks and at
+// least that many units.
+pub spec fn keeps_picks(lines: [Line], step: Edit) -> Bool {
+  every at, line in lines {
+    if line.picked > 0 {
+      not deletes(step, at)
+        and edited(lines, step).get(shifted(at, step)) is some(after)
+        and is_same_product(after.goods, line.goods)
+        and after.picked == line.picked <= after.goods.quantity
+    }
+  }
+}
+
+pub spec fn is_same_product(a: Goods, b: Goods) -> Bool { a.sku == b.sku and a.kind == b.kind }
+
+pub spec fn is_component_at(lines: [Line], at: Int) -> Bool {
+  0 <= at < lines.size and lines[at].goods.kind == :component
+}
+
+// Just when an edit may be made. `keeps_picks` and `keeps_bundles` say what this is to prevent.
+pub spec fn is_allowed(lines: [Line], step: Edit) -> Bool {
+  at = step.index
+  is_component = step.goods.kind == :component
+  match step.action {
+    :insert => at <= lines.size < max_lines
+      and if is_component {
+        at > 0 and lines[at - 1].goods.kind != :item
+      } else {
+        not is_component_at(lines, at)
+      }
+    :delete => at < lines.size
+      and lines[at] == Line { goods: step.goods, picked: 0 }
+      and (is_component or not is_component_at(lines, at + 1))
+    :set_quantity => at < lines.size
+      and is_same_product(lines[at].goods, step.goods)
+      and lines[at].picked <= step.goods.quantity
+  }
+}
+
+pub spec fn are_allowed(lines: [Line], steps: [Edit]) -> Bool {
+  last = steps.last() else return true
+  earlier = steps[..steps.size - 1]
+  are_allowed(lines, earlier) and is_allowed(replayed(lines, earlier), last)
+}
+
 pub type Hazard = wrong_position | order_is_full | cancels_picks | breaks_bundle
 
 // Makes the edit, or fails if it isn't safe.
 pub fn Order.apply(edit self, step: Edit) {
+  claim succeeds == is_allowed(old @lines, step)
   claim if succeeds { @lines == edited(old @lines, step) }
   claim if succeeds { picked_total(@lines) == picked_total(old @lines) }
-  claim if succeeds { keeps_bundles(old @lines, step) }
+  claim if succeeds {
+    keeps_picks(old @lines, step) and keeps_bundles(old @lines, step)
+  }
+
   claim if fails { @lines == old @lines }
 
   at = step.index

@@ -54,6 +54,11 @@ test "unsafe edits are not" {
   expect after(each(:delete, :set_quantity), each(0, 4), "JAM:1") fails :wrong_position
 }
 
+test "a new quantity can't make a line another product" {
+  expect after(:set_quantity, 0, each("JAM:5", "*TEA:5", "+TEA:5")) fails :wrong_position
+  expect after(:set_quantity, 3, "MUG:2") fails :wrong_position
+}
+
 test "a full order takes no more lines" {
   var order = order_of("TEA:1 ".repeat(999))
   step = Edit { action: :insert, index: 0, goods: line("JAM:1").goods }
