@@ -2,7 +2,9 @@
 // order, and the claims say that no Amendment can skip that trial.
 import ./matching
 import ./order { Edit, Line, Order, Quantity }
-import ./order { are_allowed, has_no_orphans, keeps_bundles, keeps_picks, picked_total, replayed }
+import ./order {
+  are_allowed, has_no_orphans, keeps_bundles, keeps_picks, picked_total, replayed, same_goods,
+}
 import ./plan { Change }
 
 pub type Amendment {
@@ -12,7 +14,8 @@ pub type Amendment {
   pub readonly final: Order,
 }
   // The edits give the requested items and quantities.
-  claim replayed(@current.lines, @edits) == @final.lines and @final.has_same_goods(@requested)
+  claim replayed(@current.lines, @edits) == @final.lines
+    and same_goods(@final.lines, @requested.lines)
   claim are_allowed(@current.lines, @edits)
   claim is_safe_throughout(@current.lines, @edits)
 
@@ -39,7 +42,7 @@ pub fn decide(current: Order, requested: Order) -> Decision {
   }
 
   // An unchanged order gets no records.
-  claim if current.has_same_goods(requested) {
+  claim if same_goods(current.lines, requested.lines) {
     result is :accepted(amendment) and amendment.edits.is_empty()
   }
 

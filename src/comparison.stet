@@ -1,7 +1,7 @@
 // Runs both writers on a request, and has the old reader apply what each of them wrote.
 import ./amendment { Decision }
 import ./legacy { Legacy }
-import ./order { Order, OrderId }
+import ./order { Order, OrderId, same_goods }
 import ./records
 
 pub data Request { id: OrderId, current: Order, requested: Order }
@@ -16,8 +16,8 @@ pub type Comparison {
   pub readonly old_writer: Trial,
 }
   claim if @decision is :accepted(_) {
-    @new_writer.final.has_same_goods(@request.requested)
-      and @old_writer.final.has_same_goods(@request.requested)
+    same_goods(@new_writer.final.lines, @request.requested.lines)
+      and same_goods(@old_writer.final.lines, @request.requested.lines)
   }
 
   claim if @decision is :refused(_) { @new_writer.records.is_empty() }
@@ -28,7 +28,7 @@ pub data ComparisonFailed { id: OrderId, reason: Text }
 
 pub fn Comparison.of(request: Request) -> Comparison {
   claim if succeeds { result.request == request }
-  claim if succeeds and request.current.has_same_goods(request.requested) {
+  claim if succeeds and same_goods(request.current.lines, request.requested.lines) {
     result.new_writer.records.is_empty()
   }
 

@@ -1,6 +1,6 @@
 // An order as the warehouse holds it: a list of lines, in which each component belongs to the
 // nearest bundle above it.
-part edits
+part contents, edits, proofs/contents
 
 // These limits are the widths of a record's fields (legacy/records.py).
 pub const max_lines = 999
@@ -51,26 +51,3 @@ pub fn Order.of(lines: [Line]) -> Order {
 }
 
 pub fn Order.picked_units(self) -> Int { @lines.sum(line => Int(line.picked)) }
-
-// A loose item, or a bundle with its components.
-pub data Group { head: Goods, components: List<Goods> }
-
-fn Goods.sort_key(self) -> (Text, Int, Int) { (@sku, Int(@kind), @quantity) }
-
-// Returns what the order holds, sorted so that the sequence of its lines makes no difference.
-pub fn Order.contents(self) -> List<Group> {
-  var groups = List<Group>()
-  for line in @lines {
-    if line.goods.kind == :component {
-      groups[groups.size - 1].components.push(line.goods)
-    } else {
-      groups.push(Group { head: line.goods, components: [] })
-    }
-  }
-
-  for edit group in groups { group.components.sort_by(goods => goods.sort_key()) }
-  groups.sort_by(group => (group.head.sort_key(), group.components.map(goods => goods.sort_key())))
-  groups
-}
-
-pub fn Order.has_same_goods(self, other: Order) -> Bool { @contents() == other.contents() }
