@@ -78,6 +78,10 @@ fn Amendment.checked(current: Order, requested: Order, edits: [Edit]) -> Amendme
     amendment.current == current and amendment.requested == requested and amendment.edits == edits
   }
 
+  claim (result is not none)
+    == (are_allowed(current.lines, edits)
+      and same_goods(replayed(current.lines, edits), requested.lines))
+
   var final = copy current
   for at, step in edits {
     invariant final.lines == replayed(current.lines, edits[..at])

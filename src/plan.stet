@@ -1,6 +1,11 @@
 // A plan says what becomes of each line, from the top of the order to the bottom, with no
 // positions. This module works out the positions, and the sequence in which the edits are safe.
-import ./order { Edit, Goods, Line, replayed }
+part proofs/plan
+
+import ./order { Edit, Goods, Line, max_lines }
+import ./order {
+  are_allowed, has_no_orphans, is_allowed, is_component_at, is_same_product, replayed,
+}
 
 pub type Change = kept(line: Line, wanted: Goods) | removed(Line) | added(Goods)
 
@@ -32,8 +37,30 @@ pub spec fn lines_after(plan: [Change]) -> [Line] {
 }
 
 // The lines between the two passes of `edits_for`.
-spec fn lines_kept(plan: [Change]) -> [Line] {
+pub spec fn lines_kept(plan: [Change]) -> [Line] {
   plan.flat_map(change => if change is :kept(line, _) { [line] } else { [] })
+}
+
+// True if no line becomes another product, and no item or bundle comes or goes just above a
+// component that stays.
+pub spec fn is_well_formed(plan: [Change]) -> Bool {
+  every at, change in plan {
+    match change {
+      :kept(line, wanted) => is_same_product(line.goods, wanted)
+      :removed(line) =>
+        line.goods.kind == :component or not is_component_at(lines_kept(plan[at + 1..]), 0)
+      :added(goods) =>
+        goods.kind == :component or not is_component_at(lines_kept(plan[at + 1..]), 0)
+    }
+  }
+}
+
+pub spec fn is_safe(plan: [Change]) -> Bool {
+  is_well_formed(plan)
+    and (every change in plan { not change.cancels_picks() })
+    and lines_before(plan).size <= max_lines
+    and lines_after(plan).size <= max_lines
+    and has_no_orphans(lines_after(plan))
 }
 
 // Deletions come first and go from the bottom up, so components leave before their bundle, and the
@@ -42,6 +69,8 @@ spec fn lines_kept(plan: [Change]) -> [Line] {
 pub fn edits_for(plan: [Change]) -> List<Edit> {
   // Every position is right, however the earlier edits have shifted the lines.
   claim replayed(lines_before(plan), result) == lines_after(plan)
+  claim if is_safe(plan) { are_allowed(lines_before(plan), result) }
+  claim result.size == plan.count(change => change.needs_edit())
 
   var edits = List<Edit>()
   var lines_above = plan.count(change => change is not :added(_))
@@ -50,9 +79,17 @@ pub fn edits_for(plan: [Change]) -> List<Edit> {
     invariant lines_above == lines_before(plan[..at]).size
     invariant replayed(lines_before(plan), edits)
       == lines_before(plan[..at]) + lines_kept(plan[at..])
+    invariant if is_safe(plan) { are_allowed(lines_before(plan), edits) }
+    invariant edits.size == plan[at..].count(other => other is :removed(_))
 
     if change is not :added(_) { lines_above -= 1 }
     if change is :removed(line) {
+      proof deletion_is_allowed(plan, at, Edit {
+        action: :delete,
+        index: lines_above,
+        goods: line.goods,
+      })
+
       edits.push(Edit { action: :delete, index: lines_above, goods: line.goods })
     }
   }
@@ -61,11 +98,18 @@ pub fn edits_for(plan: [Change]) -> List<Edit> {
     invariant lines_above == lines_after(plan[..at]).size
     invariant replayed(lines_before(plan), edits)
       == lines_after(plan[..at]) + lines_kept(plan[at..])
+    invariant if is_safe(plan) { are_allowed(lines_before(plan), edits) }
+    invariant edits.size
+      == plan[..at].count(other => other.needs_edit())
+        + plan[at..].count(other => other is :removed(_))
 
     proof kept_from(plan, at)  // Without this, the search takes so long that it may give up.
     match change {
       :removed(_) => continue
-      :added(goods) => edits.push(Edit { action: :insert, index: lines_above, goods })
+      :added(goods) => {
+        proof insertion_is_allowed(plan, at, Edit { action: :insert, index: lines_above, goods })
+        edits.push(Edit { action: :insert, index: lines_above, goods })
+      }
       :kept(_, goods) => if change.needs_edit() {
         edits.push(Edit { action: :set_quantity, index: lines_above, goods })
       }
@@ -75,16 +119,4 @@ pub fn edits_for(plan: [Change]) -> List<Edit> {
   }
 
   edits
-}
-
-proof fn size_before(plan: [Change]) {
-  claim lines_before(plan).size == plan.count(change => change is not :added(_))
-
-  if plan.size > 0 { size_before(plan[..plan.size - 1]) }
-}
-
-proof fn kept_from(plan: [Change], at: Int) {
-  require 0 <= at < plan.size
-  claim lines_kept(plan[at..])
-    == (if plan[at] is :kept(line, _) { [line] } else { [] }) + lines_kept(plan[at + 1..])
 }
