@@ -2,7 +2,7 @@
 // a choice, and a greedy one could refuse a request that another would meet. So each choice is
 // solved as an assignment problem: cancel picks on the fewest lines, and then make the fewest
 // edits.
-import graph
+import ./assignment
 import ./order { Line, Order, max_lines }
 import ./plan { Change }
 
@@ -71,13 +71,9 @@ fn find_partners(current: [Block], requested: [Block]) -> List<Int?> {
   candidates = indexes_by_product(requested)
   for product, rows in indexes_by_product(current) {
     columns = candidates.get(product) else continue
-    var costs = List<u32>()
-    for row in rows {
-      for column in columns { costs.push(pairing_cost(current[row], requested[column])) }
-    }
-
-    for at, chosen in graph.min_cost_assignment(rows.size, columns.size, costs) {
-      if chosen is some(column) { partners[rows[at]] = columns[column] }
+    gains = rows.map(row => columns.map(column => saving(current[row], requested[column])))
+    for at, place in assignment.best(gains, columns.size).rows {
+      if place.partner is some(column) { partners[rows[at]] = columns[column] }
     }
   }
 
@@ -96,7 +92,6 @@ fn indexes_by_product(all: [Block]) -> Map<(Text, order.Kind), List<Int>> {
 
 // One line whose picks are canceled outweighs all the edits that an amendment can have.
 const cancellation_cost = 2 * max_lines + 1
-const above_any_cost = (max_lines + 1) * cancellation_cost
 
 fn cost(changes: [Change]) -> Int {
   changes.count(change => change.cancels_picks()) * cancellation_cost
@@ -104,7 +99,6 @@ fn cost(changes: [Change]) -> Int {
 }
 
 // A block with no partner has a cost too, so a pair is judged by what it saves.
-fn pairing_cost(block: Block, wanted: Block) -> u32 {
-  saving = cost(block.removal()) + cost(wanted.addition()) - cost(block.change_to(wanted))
-  u32(above_any_cost - saving)
+fn saving(block: Block, wanted: Block) -> u32 {
+  u32(cost(block.removal()) + cost(wanted.addition()) - cost(block.change_to(wanted)))
 }
