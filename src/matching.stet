@@ -2,29 +2,64 @@
 // a choice, and a greedy one could refuse a request that another would meet. So each choice is
 // solved as an assignment problem: cancel picks on the fewest lines, and then make the fewest
 // edits.
-import ./assignment
-import ./order { Line, Order, max_lines }
-import ./plan { Change }
+part proofs/matching
+
+import ./assignment { Assignment, Place, are_mutual }
+import ./order { Kind, Line, Order, max_lines }
+import ./order {
+  blocks_of, copies, goods_of, has_no_orphans, is_component_at, is_same_product, same_goods,
+}
+import ./plan { Change, is_well_formed, leads_to, lines_after, lines_before, lines_kept }
 
 // A line and the components under it, which are matched as one.
-type Block { lines: [Line] }
+type Block = [Line]
 
-fn Block.head(self) -> read Line { @lines[0] }
-fn Block.components(self) -> List<Block> { @lines[1..].chunks(1).map(lines => Block { lines }) }
-fn Block.removal(self) -> List<Change> { @lines.map(line => Change.removed(line)) }
-fn Block.addition(self) -> List<Change> { @lines.map(line => Change.added(line.goods)) }
+fn components(block: Block) -> List<Block> {
+  proved require block.size > 0
+  claim result == singly(block[1..])
 
-fn Block.change_to(self, wanted: Block) -> List<Change> {
-  var changes: List<Change> = [:kept(@head(), wanted.head().goods)]
-  changes.append(match_blocks(@components(), wanted.components()))
+  List.filled_by(block.size - 1, at => block[at + 1..at + 2])
+}
+
+fn removal(block: Block) -> List<Change> {
+  claim turns(result, [block], [])
+
+  changes = block.map(line => Change.removed(line))
+  proof removal_turns(changes, block)
+  changes
+}
+
+fn addition(block: Block) -> List<Change> {
+  claim turns(result, [], [block])
+
+  changes = block.map(line => Change.added(line.goods))
+  proof addition_turns(changes, block)
+  changes
+}
+
+fn change_to(block: Block, wanted: Block) -> List<Change> {
+  proved require can_pair(block, wanted)
+  claim turns(result, [block], [wanted])
+
+  var changes: List<Change> = [:kept(block[0], wanted[0].goods)]
+  inner = match_blocks(components(block), components(wanted))
+  proof pair_turns(inner, block, wanted)
+  changes.append(inner)
   changes
 }
 
 fn blocks(lines: [Line]) -> List<Block> {
+  claim result == blocks_of(lines)
+
   var found = List<Block>(), start = 0
-  for end in 1..=lines.size {
+  for end in 1..lines.size + 1 {
+    invariant 0 <= start < end
+    invariant blocks_of(lines[..min(end, lines.size)])
+      == if start < lines.size { found + [lines[start..min(end, lines.size)]] } else { found }
+    invariant end <= lines.size or start == lines.size
+
     if end == lines.size or lines[end].goods.kind != :component {
-      found.push(Block { lines: lines[start..end] })
+      found.push(lines[start..end])
       start = end
     }
   }
@@ -34,56 +69,140 @@ fn blocks(lines: [Line]) -> List<Block> {
 
 // The plan always leads to the requested goods, even where that has to cancel picks.
 pub fn best_plan(current: Order, requested: Order) -> List<Change> {
+  claim leads_to(result, current.lines, requested.lines)
+
+  proof blocks_are_whole(current.lines)
+  proof blocks_are_whole(requested.lines)
   match_blocks(blocks(current.lines), blocks(requested.lines))
 }
 
 // Current blocks keep their sequence, and a new one follows the block before it in the request.
 fn match_blocks(current: [Block], requested: [Block]) -> List<Change> {
-  partners = find_partners(current, requested)
-  var is_new = List.filled(requested.size, true)
-  for partner in partners {
-    if partner is some(wanted) { is_new[wanted] = false }
+  proved require have_heads(current), have_heads(requested)
+  claim rearranges(result, current, requested)
+
+  found = find_partners(current, requested)
+  var changes = additions_from(0, requested, found.columns)
+  for at, block in current {
+    invariant turns(
+      changes,
+      current[..at],
+      chosen(requested, sequence(found.rows[..at], found.columns)),
+    )
+
+    spec earlier = changes
+    if found.rows[at].partner is some(wanted) {
+      paired = change_to(block, requested[wanted])
+      added = additions_from(wanted + 1, requested, found.columns)
+      proof after_pair(earlier, paired, added, current, requested, found.rows, found.columns, at)
+      changes.append(paired)
+      changes.append(added)
+    } else {
+      removed = removal(block)
+      proof turns_join(
+        earlier,
+        current[..at],
+        chosen(requested, sequence(found.rows[..at], found.columns)),
+        removed,
+        [block],
+        [],
+      )
+      changes.append(removed)
+    }
   }
 
-  var changes = additions_from(0, requested, is_new)
-  for at, block in current {
-    if partners[at] is some(wanted) {
-      changes.append(block.change_to(requested[wanted]))
-      changes.append(additions_from(wanted + 1, requested, is_new))
-    } else {
-      changes.append(block.removal())
-    }
+  proof each_comes_once(found.rows, found.columns)
+  proof all_are_turned(changes, current, requested, sequence(found.rows, found.columns))
+  changes
+}
+
+// Adds the run of new blocks that begins at `start`.
+fn additions_from(start: Int, requested: [Block], places: [Place]) -> List<Change> {
+  proved require 0 <= start <= requested.size == places.size
+  claim turns(result, [], chosen(requested, range_list(start, run_end(places, start))))
+
+  var changes = List<Change>(), at = start
+  while at < requested.size and places[at].partner is none {
+    invariant start <= at <= run_end(places, start)
+    invariant turns(changes, [], chosen(requested, range_list(start, at)))
+
+    added = addition(requested[at])
+    proof turns_join(
+      changes,
+      [],
+      chosen(requested, range_list(start, at)),
+      added,
+      [],
+      [requested[at]],
+    )
+    changes.append(added)
+    at += 1
   }
 
   changes
 }
 
-// Adds the run of new blocks that begins at `start`.
-fn additions_from(start: Int, requested: [Block], is_new: [Bool]) -> List<Change> {
-  run = is_new[start..].find(false) else is_new.size - start
-  requested[start..start + run].flat_map(block => block.addition())
-}
+// Says which requested block each current block becomes. The current ones are the rows.
+fn find_partners(current: [Block], requested: [Block]) -> Assignment {
+  proved require have_heads(current), have_heads(requested)
+  claim is_matching(current, requested, result.rows, result.columns)
 
-// Returns, for each current block, the index of the requested block that it becomes. Keeping a
-// block never costs more than replacing it, so as many as possible get a partner.
-fn find_partners(current: [Block], requested: [Block]) -> List<Int?> {
-  var partners = List<Int?>.filled(current.size, none)
-  candidates = indexes_by_product(requested)
-  for product, rows in indexes_by_product(current) {
-    columns = candidates.get(product) else continue
-    gains = rows.map(row => columns.map(column => saving(current[row], requested[column])))
-    for at, place in assignment.best(gains, columns.size).rows {
-      if place.partner is some(column) { partners[rows[at]] = columns[column] }
-    }
+  var found = Assignment {
+    rows: List.filled(current.size, Place {}),
+    columns: List.filled(requested.size, Place {}),
   }
 
-  partners
+  candidates = indexes_by_product(requested)
+  by_product = indexes_by_product(current)
+  for product, rows in by_product {
+    invariant is_matching(current, requested, found.rows, found.columns)
+    invariant every other, _ in by_product {
+      if _rest.has(other) {
+        is_untouched(current, found.rows, other) and is_untouched(requested, found.columns, other)
+      }
+    }
+
+    columns = candidates.get(product) else continue
+    gains = rows.map(row => columns.map(column => saving(current[row], requested[column])))
+    best = assignment.best(gains, columns.size)
+    spec before = found
+    copy_places(best.rows, rows, columns, edit found.rows)
+    copy_places(best.columns, columns, rows, edit found.columns)
+    proof one_more_product(current, requested, before, found, best, rows, columns, product)
+  }
+
+  found
 }
 
-fn indexes_by_product(all: [Block]) -> Map<(Text, order.Kind), List<Int>> {
-  var indexes = Map<(Text, order.Kind), List<Int>>()
+// Copies one product's places into the whole order's, with its indexes turned into the order's.
+fn copy_places(places: [Place], indexes: [Int], partners: [Int], edit all: [Place]) {
+  proved require places.size == indexes.size, are_indexes(indexes, all.size)
+  proved require every place in places {
+    if place.partner is some(other) { 0 <= other < partners.size }
+  }
+
+  claim are_copied(places, indexes, partners, old all, all, places.size)
+
+  for at, place in places {
+    invariant are_copied(places, indexes, partners, old all, all, at)
+
+    all[indexes[at]] = Place { ..place, partner: place.partner.map(other => partners[other]) }
+  }
+}
+
+type Product = (Text, Kind)
+
+fn indexes_by_product(all: [Block]) -> Map<Product, List<Int>> {
+  proved require have_heads(all)
+  claim every product: Product { lists_product(result.get(product) else [], all, product) }
+
+  var indexes = Map<Product, List<Int>>()
   for at, block in all {
-    goods = block.head().goods
+    invariant every product: Product {
+      lists_product(indexes.get(product) else [], all[..at], product)
+    }
+
+    goods = block[0].goods
     indexes.get_or_insert((goods.sku, goods.kind), []).push(at)
   }
 
@@ -100,5 +219,7 @@ fn cost(changes: [Change]) -> Int {
 
 // A block with no partner has a cost too, so a pair is judged by what it saves.
 fn saving(block: Block, wanted: Block) -> u32 {
-  u32(cost(block.removal()) + cost(wanted.addition()) - cost(block.change_to(wanted)))
+  proved require can_pair(block, wanted)
+
+  u32(cost(removal(block)) + cost(addition(wanted)) - cost(change_to(block, wanted)))
 }

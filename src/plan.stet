@@ -4,7 +4,7 @@ part proofs/plan
 
 import ./order { Edit, Goods, Line, max_lines }
 import ./order {
-  are_allowed, has_no_orphans, is_allowed, is_component_at, is_same_product, replayed,
+  are_allowed, has_no_orphans, is_allowed, is_component_at, is_same_product, replayed, same_goods,
 }
 
 pub type Change = kept(line: Line, wanted: Goods) | removed(Line) | added(Goods)
@@ -53,6 +53,15 @@ pub spec fn is_well_formed(plan: [Change]) -> Bool {
         goods.kind == :component or not is_component_at(lines_kept(plan[at + 1..]), 0)
     }
   }
+}
+
+// True if the plan starts from the current lines and ends with the requested goods. It may cancel
+// picks on the way.
+pub spec fn leads_to(plan: [Change], current: [Line], requested: [Line]) -> Bool {
+  is_well_formed(plan)
+    and lines_before(plan) == current
+    and has_no_orphans(lines_after(plan))
+    and same_goods(lines_after(plan), requested)
 }
 
 pub spec fn is_safe(plan: [Change]) -> Bool {
