@@ -2,14 +2,17 @@
 // a choice, and a greedy one could refuse a request that another would meet. So each choice is
 // solved as an assignment problem: cancel picks on the fewest lines, and then make the fewest
 // edits.
-part proofs/matching
+part proofs/cheapest, proofs/matching
 
-import ./assignment { Assignment, Place, are_mutual }
+import ./assignment { Assignment, Place, are_mutual, gain, is_best }
 import ./order { Kind, Line, Order, max_lines }
 import ./order {
   blocks_of, copies, goods_of, has_no_orphans, is_component_at, is_same_product, same_goods,
 }
-import ./plan { Change, is_well_formed, leads_to, lines_after, lines_before, lines_kept }
+import ./plan { Change, is_well_formed, leads_to, lines_after, lines_before, lines_kept, score_of }
+import ./score {
+  Score, best_among, best_score, can_pair, line_count, pair_score, picked_lines, singly,
+}
 
 // A line and the components under it, which are matched as one.
 type Block = [Line]
@@ -23,6 +26,7 @@ fn components(block: Block) -> List<Block> {
 
 fn removal(block: Block) -> List<Change> {
   claim turns(result, [block], [])
+  claim plan_cost(result) == removal_cost(block)
 
   changes = block.map(line => Change.removed(line))
   proof removal_turns(changes, block)
@@ -31,6 +35,7 @@ fn removal(block: Block) -> List<Change> {
 
 fn addition(block: Block) -> List<Change> {
   claim turns(result, [], [block])
+  claim plan_cost(result) == block.size
 
   changes = block.map(line => Change.added(line.goods))
   proof addition_turns(changes, block)
@@ -38,8 +43,9 @@ fn addition(block: Block) -> List<Change> {
 }
 
 fn change_to(block: Block, wanted: Block) -> List<Change> {
-  proved require can_pair(block, wanted)
+  proved require can_pair(block, wanted), block.size <= max_lines, wanted.size <= max_lines
   claim turns(result, [block], [wanted])
+  claim plan_cost(result) == weight(pair_score(block, wanted))
 
   var changes: List<Change> = [:kept(block[0], wanted[0].goods)]
   inner = match_blocks(components(block), components(wanted))
@@ -70,17 +76,31 @@ fn blocks(lines: [Line]) -> List<Block> {
 // The plan always leads to the requested goods, even where that has to cancel picks.
 pub fn best_plan(current: Order, requested: Order) -> List<Change> {
   claim leads_to(result, current.lines, requested.lines)
+  claim score_of(result) == best_score(blocks_of(current.lines), blocks_of(requested.lines))
 
   proof blocks_are_whole(current.lines)
   proof blocks_are_whole(requested.lines)
-  match_blocks(blocks(current.lines), blocks(requested.lines))
+  proof blocks_are_short(blocks_of(current.lines))
+  proof blocks_are_short(blocks_of(requested.lines))
+  changes = match_blocks(blocks(current.lines), blocks(requested.lines))
+  proof score_is_within(
+    blocks_of(current.lines),
+    blocks_of(requested.lines),
+    blocks_of(requested.lines).size,
+  )
+  proof plan_is_short(changes)
+  prove lines_after(changes).size == requested.lines.size
+  changes
 }
 
 // Current blocks keep their sequence, and a new one follows the block before it in the request.
 fn match_blocks(current: [Block], requested: [Block]) -> List<Change> {
-  proved require have_heads(current), have_heads(requested)
+  proved require have_heads(current), have_heads(requested), are_short(current, requested)
   claim rearranges(result, current, requested)
+  claim plan_cost(result) == weight(best_score(current, requested))
 
+  proof blocks_are_short(current)
+  proof blocks_are_short(requested)
   found = find_partners(current, requested)
   var changes = additions_from(0, requested, found.columns)
   for at, block in current {
@@ -89,6 +109,10 @@ fn match_blocks(current: [Block], requested: [Block]) -> List<Change> {
       current[..at],
       chosen(requested, sequence(found.rows[..at], found.columns)),
     )
+    invariant plan_cost(changes)
+      == current[..at].sum(done => removal_cost(done))
+        - shares(found.rows[..at])
+        + added_cost(requested, found.columns, sequence(found.rows[..at], found.columns))
 
     spec earlier = changes
     if found.rows[at].partner is some(wanted) {
@@ -112,6 +136,9 @@ fn match_blocks(current: [Block], requested: [Block]) -> List<Change> {
   }
 
   proof each_comes_once(found.rows, found.columns)
+  proof all_are_added(requested, found.columns, sequence(found.rows, found.columns))
+  proof none_is_cheaper(current, requested, found.rows, found.columns, requested.size)
+  proof shares_are_reached(current, requested, found.rows, found.columns)
   proof all_are_turned(changes, current, requested, sequence(found.rows, found.columns))
   changes
 }
@@ -119,12 +146,16 @@ fn match_blocks(current: [Block], requested: [Block]) -> List<Change> {
 // Adds the run of new blocks that begins at `start`.
 fn additions_from(start: Int, requested: [Block], places: [Place]) -> List<Change> {
   proved require 0 <= start <= requested.size == places.size
+  proved require every place in places { place.partner is not none or place.share == 0 }
   claim turns(result, [], chosen(requested, range_list(start, run_end(places, start))))
+  claim plan_cost(result)
+    == added_cost(requested, places, range_list(start, run_end(places, start)))
 
   var changes = List<Change>(), at = start
   while at < requested.size and places[at].partner is none {
     invariant start <= at <= run_end(places, start)
     invariant turns(changes, [], chosen(requested, range_list(start, at)))
+    invariant plan_cost(changes) == added_cost(requested, places, range_list(start, at))
 
     added = addition(requested[at])
     proof turns_join(
@@ -144,9 +175,12 @@ fn additions_from(start: Int, requested: [Block], places: [Place]) -> List<Chang
 
 // Says which requested block each current block becomes. The current ones are the rows.
 fn find_partners(current: [Block], requested: [Block]) -> Assignment {
-  proved require have_heads(current), have_heads(requested)
-  claim is_matching(current, requested, result.rows, result.columns)
+  proved require have_heads(current), have_heads(requested), are_short(current, requested)
+  claim are_exact(current, requested, result.rows, result.columns)
+  claim are_enough(current, requested, result.rows, result.columns)
 
+  proof blocks_are_short(current)
+  proof blocks_are_short(requested)
   var found = Assignment {
     rows: List.filled(current.size, Place {}),
     columns: List.filled(requested.size, Place {}),
@@ -155,7 +189,12 @@ fn find_partners(current: [Block], requested: [Block]) -> Assignment {
   candidates = indexes_by_product(requested)
   by_product = indexes_by_product(current)
   for product, rows in by_product {
-    invariant is_matching(current, requested, found.rows, found.columns)
+    invariant are_exact(current, requested, found.rows, found.columns)
+    invariant every at, block in current {
+      _rest.has((block[0].goods.sku, block[0].goods.kind))
+        or is_covered(current, requested, found.rows, found.columns, at)
+    }
+
     invariant every other, _ in by_product {
       if _rest.has(other) {
         is_untouched(current, found.rows, other) and is_untouched(requested, found.columns, other)
@@ -163,12 +202,15 @@ fn find_partners(current: [Block], requested: [Block]) -> Assignment {
     }
 
     columns = candidates.get(product) else continue
-    gains = rows.map(row => columns.map(column => saving(current[row], requested[column])))
+    gains = savings(current, requested, rows, columns)
     best = assignment.best(gains, columns.size)
     spec before = found
     copy_places(best.rows, rows, columns, edit found.rows)
     copy_places(best.columns, columns, rows, edit found.columns)
     proof one_more_product(current, requested, before, found, best, rows, columns, product)
+    proof one_more_is_covered(
+      current, requested, before, found, best, gains, rows, columns, product,
+    )
   }
 
   found
@@ -213,13 +255,24 @@ fn indexes_by_product(all: [Block]) -> Map<Product, List<Int>> {
 const cancellation_cost = 2 * max_lines + 1
 
 fn cost(changes: [Change]) -> Int {
+  claim result == plan_cost(changes)
+
   changes.count(change => change.cancels_picks()) * cancellation_cost
     + changes.count(change => change.needs_edit())
 }
 
 // A block with no partner has a cost too, so a pair is judged by what it saves.
 fn saving(block: Block, wanted: Block) -> u32 {
-  proved require can_pair(block, wanted)
+  proved require can_pair(block, wanted), block.size <= max_lines, wanted.size <= max_lines
+  claim result == saved(block, wanted)
 
+  proof pair_is_within(block, wanted)
   u32(cost(removal(block)) + cost(addition(wanted)) - cost(change_to(block, wanted)))
+}
+
+fn savings(current: [Block], requested: [Block], rows: [Int], columns: [Int]) -> List<List<u32>> {
+  proved require can_all_pair(current, requested, rows, columns)
+  claim result.size == rows.size and are_savings(result, current, requested, rows, columns)
+
+  rows.map(row => columns.map(column => saving(current[row], requested[column])))
 }

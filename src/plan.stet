@@ -6,6 +6,7 @@ import ./order { Edit, Goods, Line, max_lines }
 import ./order {
   are_allowed, has_no_orphans, is_allowed, is_component_at, is_same_product, replayed, same_goods,
 }
+import ./score { Score }
 
 pub type Change = kept(line: Line, wanted: Goods) | removed(Line) | added(Goods)
 
@@ -64,6 +65,13 @@ pub spec fn leads_to(plan: [Change], current: [Line], requested: [Line]) -> Bool
     and same_goods(lines_after(plan), requested)
 }
 
+pub spec fn score_of(plan: [Change]) -> Score {
+  Score {
+    refusals: plan.count(change => change.cancels_picks()),
+    records: plan.count(change => change.needs_edit()),
+  }
+}
+
 pub spec fn is_safe(plan: [Change]) -> Bool {
   is_well_formed(plan)
     and (every change in plan { not change.cancels_picks() })
@@ -79,7 +87,7 @@ pub fn edits_for(plan: [Change]) -> List<Edit> {
   // Every position is right, however the earlier edits have shifted the lines.
   claim replayed(lines_before(plan), result) == lines_after(plan)
   claim if is_safe(plan) { are_allowed(lines_before(plan), result) }
-  claim result.size == plan.count(change => change.needs_edit())
+  claim result.size == score_of(plan).records
 
   var edits = List<Edit>()
   var lines_above = plan.count(change => change is not :added(_))

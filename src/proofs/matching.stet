@@ -4,14 +4,8 @@ part of matching
 
 spec fn lines_of(all: [[Line]]) -> [Line] { all.flat_map(block => block) }
 
-spec fn singly(lines: [Line]) -> [[Line]] { lines.map(line => [line]) }
-
 spec fn have_heads(all: [[Line]]) -> Bool {
   every block in all { block.size > 0 }
-}
-
-spec fn can_pair(block: [Line], wanted: [Line]) -> Bool {
-  block.size > 0 and wanted.size > 0 and is_same_product(block[0].goods, wanted[0].goods)
 }
 
 // True of an order's blocks, and not of the components inside one.
