@@ -1,11 +1,13 @@
-// The new writer. Nothing is proved about the matching, so its edits are tried on a copy of the
-// order, and the claims say that no Amendment can skip that trial.
+// The new writer. Its edits are tried on a copy of the order, and the claims say both that no
+// Amendment can skip that trial and that the matching's edits always pass it.
+part proofs/amendment
+
 import ./matching
 import ./order { Edit, Line, Order, Quantity }
-import ./order {
-  are_allowed, has_no_orphans, keeps_bundles, keeps_picks, picked_total, replayed, same_goods,
-}
-import ./plan { Change }
+import ./order { are_allowed, has_no_orphans, keeps_bundles, keeps_picks, picked_total, replayed }
+import ./order { blocks_of, goods_of, is_same_product, same_goods }
+import ./plan { Change, is_safe, leads_to, lines_after, lines_before, score_of }
+import ./score
 
 pub type Amendment {
   pub readonly current: Order,
@@ -36,6 +38,28 @@ pub data Refusal { index: Size, wanted: Quantity? }
 
 pub type Decision = accepted(Amendment) | refused(List<Refusal>)
 
+// True if the refusals are just the changes of this plan that would cancel picks, from the top
+// down.
+spec fn are_refusals_of(refusals: [Refusal], changes: [Change]) -> Bool {
+  by_line = changes.filter(change => change is not :added(_))
+  refusals.map(refusal => Int(refusal.index))
+      == range_list(0, by_line.size).filter(index => by_line[index].cancels_picks())
+    and every refusal in refusals {
+      by_line.get(refusal.index) is some(change)
+        and refusal.wanted == if change is :kept(_, goods) { goods.quantity } else { none }
+    }
+}
+
+spec fn is_fair(refusal: Refusal, current: [Line], requested: [Line]) -> Bool {
+  current.get(refusal.index) is some(line)
+    and line.picked > 0
+    and if refusal.wanted is some(wanted) {
+      wanted < line.picked and any other in requested {
+        is_same_product(other.goods, line.goods) and other.goods.quantity == wanted
+      }
+    }
+}
+
 pub fn decide(current: Order, requested: Order) -> Decision {
   claim if result is :accepted(amendment) {
     amendment.current == current and amendment.requested == requested
@@ -46,13 +70,37 @@ pub fn decide(current: Order, requested: Order) -> Decision {
     result is :accepted(amendment) and amendment.edits.is_empty()
   }
 
-  claim if result is :refused(refusals) { refusals.size > 0 }
+  // A request is refused only if every matching of its lines cancels picks. Then as few lines as
+  // possible are listed, and otherwise there are as few edits as possible.
+  spec best = score.best_score(blocks_of(current.lines), blocks_of(requested.lines))
+  claim match result {
+    :accepted(amendment) => amendment.edits.size <= best.records
+    :refused(refusals) => refusals.size == best.refusals > 0
+  }
+
+  // The listed lines are the ones that stand in the way of a plan that meets the request.
+  claim if result is :refused(refusals) {
+    any changes: List<Change> {
+      leads_to(changes, current.lines, requested.lines) and are_refusals_of(refusals, changes)
+    }
+  }
+
+  // No line is blamed unless it has picks, or for a quantity that covers them or wasn't asked for.
+  claim if result is :refused(refusals) {
+    every refusal in refusals { is_fair(refusal, current.lines, requested.lines) }
+  }
+
+  // No order stops the others in its file. The recursion only goes from a bundle to its components.
+  claim never panics except ["deep recursion"]
+  claim terminates
 
   var edits = List<Edit>()
   if not current.has_same_goods(requested) {
     changes = matching.best_plan(current, requested)
     refusals = refusals_in(changes)
+    proof refusals_are_fair(refusals, changes, current.lines, requested.lines)
     if refusals.size > 0 { return :refused(refusals) }
+    proof plan_is_safe(changes, current.lines, requested.lines)
     edits = plan.edits_for(changes)
   }
 
@@ -62,8 +110,19 @@ pub fn decide(current: Order, requested: Order) -> Decision {
 }
 
 fn refusals_in(changes: [Change]) -> List<Refusal> {
+  claim are_refusals_of(result, changes) and result.size == score_of(changes).refusals
+
   var refusals = List<Refusal>()
-  for index, change in changes.filter(change => change is not :added(_)) {
+  by_line = changes.filter(change => change is not :added(_))
+  for index, change in by_line {
+    invariant refusals.size == by_line[..index].count(earlier => earlier.cancels_picks())
+    invariant refusals.map(refusal => Int(refusal.index))
+      == range_list(0, index).filter(at => by_line[at].cancels_picks())
+    invariant every refusal in refusals {
+      by_line.get(refusal.index) is some(earlier)
+        and refusal.wanted == if earlier is :kept(_, goods) { goods.quantity } else { none }
+    }
+
     if change.cancels_picks() {
       wanted = if change is :kept(_, goods) { goods.quantity } else { none }
       refusals.push(Refusal { index, wanted })

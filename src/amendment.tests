@@ -34,6 +34,15 @@ test "a full order can be replaced by another" {
     and amendment.edits.size == 1998
 }
 
+test "in an order of any length, only the line in the way is blamed" {
+  above = each(0..60)
+  others = "JAM:2/1 ".repeat(above)
+  expect decision(others + "TEA:5/3", "TEA:3 " + others) is :accepted(amendment)
+    and amendment.edits.size == 1
+  expect decision(others + "TEA:5/3", "TEA:2 " + others) is :refused(refusals)
+    and refusals == [Refusal { index: above, wanted: 2 }]
+}
+
 fn passes_check(requested: Str, action: Action, word: Str) -> Bool {
   edits = [Edit { action, index: 0, goods: line(word).goods }]
   Amendment.checked(order_of("TEA:5/3"), order_of(requested), edits) is not none

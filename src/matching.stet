@@ -46,6 +46,7 @@ fn change_to(block: Block, wanted: Block) -> List<Change> {
   proved require can_pair(block, wanted), block.size <= max_lines, wanted.size <= max_lines
   claim turns(result, [block], [wanted])
   claim plan_cost(result) == weight(pair_score(block, wanted))
+  decreases (block.size, 0)
 
   var changes: List<Change> = [:kept(block[0], wanted[0].goods)]
   inner = match_blocks(components(block), components(wanted))
@@ -98,6 +99,7 @@ fn match_blocks(current: [Block], requested: [Block]) -> List<Change> {
   proved require have_heads(current), have_heads(requested), are_short(current, requested)
   claim rearranges(result, current, requested)
   claim plan_cost(result) == weight(best_score(current, requested))
+  decreases (line_count(current), 4)
 
   proof blocks_are_short(current)
   proof blocks_are_short(requested)
@@ -178,6 +180,7 @@ fn find_partners(current: [Block], requested: [Block]) -> Assignment {
   proved require have_heads(current), have_heads(requested), are_short(current, requested)
   claim are_exact(current, requested, result.rows, result.columns)
   claim are_enough(current, requested, result.rows, result.columns)
+  decreases (line_count(current), 3)
 
   proof blocks_are_short(current)
   proof blocks_are_short(requested)
@@ -265,6 +268,7 @@ fn cost(changes: [Change]) -> Int {
 fn saving(block: Block, wanted: Block) -> u32 {
   proved require can_pair(block, wanted), block.size <= max_lines, wanted.size <= max_lines
   claim result == saved(block, wanted)
+  decreases (block.size, 1)
 
   proof pair_is_within(block, wanted)
   u32(cost(removal(block)) + cost(addition(wanted)) - cost(change_to(block, wanted)))
@@ -273,6 +277,17 @@ fn saving(block: Block, wanted: Block) -> u32 {
 fn savings(current: [Block], requested: [Block], rows: [Int], columns: [Int]) -> List<List<u32>> {
   proved require can_all_pair(current, requested, rows, columns)
   claim result.size == rows.size and are_savings(result, current, requested, rows, columns)
+  decreases (line_count(current), 2)
 
-  rows.map(row => columns.map(column => saving(current[row], requested[column])))
+  proof blocks_are_short(current)
+  var gains = List<List<u32>>()
+  for at, row in rows {
+    invariant gains.size == at and are_savings(gains, current, requested, rows, columns)
+
+    block = current[row]
+    prove block.size <= line_count(current)
+    gains.push(columns.map(column => saving(block, requested[column])))
+  }
+
+  gains
 }

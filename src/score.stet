@@ -40,6 +40,7 @@ pub spec fn picked_lines(lines: [Line]) -> Int { lines.count(line => line.picked
 // kind. The requested blocks that are left over are inserted.
 pub spec fn best_score(current: [[Line]], requested: [[Line]]) -> Score {
   decreases (line_count(current), current.size, requested.size + 1)
+  claim result.records >= 0
 
   if current.size == 0 { return Score { refusals: 0, records: line_count(requested) } }
   best_among(current, requested, requested.size)
@@ -49,6 +50,7 @@ pub spec fn best_score(current: [[Line]], requested: [[Line]]) -> Score {
 pub spec fn best_among(current: [[Line]], requested: [[Line]], choices: Int) -> Score {
   require current.size > 0, 0 <= choices <= requested.size
   decreases (line_count(current), current.size, choices)
+  claim result.records >= 0
 
   block = current[current.size - 1]
   rest = current[..current.size - 1]
@@ -72,6 +74,7 @@ pub spec fn best_among(current: [[Line]], requested: [[Line]], choices: Int) -> 
 pub spec fn pair_score(block: [Line], wanted: [Line]) -> Score {
   require can_pair(block, wanted)
   decreases (block.size, 0, 0)
+  claim result.records >= 0
 
   quantity = wanted[0].goods.quantity
   head = Score {

@@ -1,0 +1,45 @@
+// What follows from a plan's leading to the requested goods.
+part of amendment
+
+proof fn plan_is_safe(changes: [Change], current: [Line], requested: [Line]) {
+  require leads_to(changes, current, requested), score_of(changes).refusals == 0
+  require current.size <= order.max_lines, requested.size <= order.max_lines
+  claim is_safe(changes)
+
+  order.same_goods_have_same_lines(lines_after(changes), requested)
+  permutation_size(goods_of(lines_after(changes)), goods_of(requested))
+}
+
+proof fn lines_of_changes(changes: [Change]) {
+  claim changes.filter(change => change is not :added(_)).size == lines_before(changes).size
+  claim every at, change in changes.filter(other => other is not :added(_)) {
+    match change {
+      :kept(line, wanted) =>
+        line == lines_before(changes)[at] and goods_of(lines_after(changes)).has(wanted)
+      :removed(line) => line == lines_before(changes)[at]
+      :added(_) => false
+    }
+  }
+
+  if changes.size > 0 { lines_of_changes(changes[..changes.size - 1]) }
+}
+
+proof fn refusals_are_fair(
+  refusals: [Refusal],
+  changes: [Change],
+  current: [Line],
+  requested: [Line],
+) {
+  require leads_to(changes, current, requested), are_refusals_of(refusals, changes)
+  claim every refusal in refusals { is_fair(refusal, current, requested) }
+
+  lines_of_changes(changes)
+  order.same_goods_have_same_lines(lines_after(changes), requested)
+  by_line = changes.filter(change => change is not :added(_))
+  prove every refusal in refusals { by_line[refusal.index].cancels_picks() }
+  prove every change in by_line {
+    if change is :kept(line, wanted) {
+      is_same_product(line.goods, wanted) and goods_of(requested).has(wanted)
+    }
+  }
+}
