@@ -32,6 +32,10 @@ spec fn is_safe_throughout(lines: [Line], edits: [Edit]) -> Bool {
     and keeps_bundles(replayed(lines, earlier), last)
 }
 
+spec fn meets(edits: [Edit], current: [Line], requested: [Line]) -> Bool {
+  are_allowed(current, edits) and same_goods(replayed(current, edits), requested)
+}
+
 // A change that would cancel picked units. `index` is the line's in the current order, and `wanted`
 // is none if the line was to be removed.
 pub data Refusal { index: Size, wanted: Quantity? }
@@ -70,8 +74,12 @@ pub fn decide(current: Order, requested: Order) -> Decision {
     result is :accepted(amendment) and amendment.edits.is_empty()
   }
 
-  // A request is refused only if every matching of its lines cancels picks. Then as few lines as
-  // possible are listed, and otherwise there are as few edits as possible.
+  // A request is refused only if no series of allowed edits would meet it.
+  claim if result is :refused(_) {
+    every edits: List<Edit> { not meets(edits, current.lines, requested.lines) }
+  }
+
+  // No matching of lines would have fewer edits, or fewer lines to refuse.
   spec best = score.best_score(blocks_of(current.lines), blocks_of(requested.lines))
   claim match result {
     :accepted(amendment) => amendment.edits.size <= best.records
@@ -99,6 +107,12 @@ pub fn decide(current: Order, requested: Order) -> Decision {
     changes = matching.best_plan(current, requested)
     refusals = refusals_in(changes)
     proof refusals_are_fair(refusals, changes, current.lines, requested.lines)
+    prove every steps: List<Edit> {
+      if meets(steps, current.lines, requested.lines) { best.refusals == 0 }
+    } by {
+      score.edits_do_no_better(current.lines, requested.lines, steps)
+    }
+
     if refusals.size > 0 { return :refused(refusals) }
     proof plan_is_safe(changes, current.lines, requested.lines)
     edits = plan.edits_for(changes)
@@ -137,9 +151,7 @@ fn Amendment.checked(current: Order, requested: Order, edits: [Edit]) -> Amendme
     amendment.current == current and amendment.requested == requested and amendment.edits == edits
   }
 
-  claim (result is not none)
-    == (are_allowed(current.lines, edits)
-      and same_goods(replayed(current.lines, edits), requested.lines))
+  claim (result is not none) == meets(edits, current.lines, requested.lines)
 
   var final = copy current
   for at, step in edits {

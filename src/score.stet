@@ -1,6 +1,9 @@
 // The best that any matching of lines can do, found by trying them all. It's only for claims, and
 // shares no code with the matching.
-import ./order { Line, is_same_product }
+part proofs/score
+
+import ./order { Edit, Line, are_allowed, blocks_of, copies, edited, goods_of }
+import ./order { is_allowed, is_component_at, is_same_product, replayed, same_goods }
 
 // The lines whose picks would be canceled, and the records that it would take.
 pub spec data Score { refusals: Int, records: Int }
@@ -40,7 +43,7 @@ pub spec fn picked_lines(lines: [Line]) -> Int { lines.count(line => line.picked
 // kind. The requested blocks that are left over are inserted.
 pub spec fn best_score(current: [[Line]], requested: [[Line]]) -> Score {
   decreases (line_count(current), current.size, requested.size + 1)
-  claim result.records >= 0
+  claim result.refusals >= 0 and result.records >= 0
 
   if current.size == 0 { return Score { refusals: 0, records: line_count(requested) } }
   best_among(current, requested, requested.size)
@@ -50,7 +53,7 @@ pub spec fn best_score(current: [[Line]], requested: [[Line]]) -> Score {
 pub spec fn best_among(current: [[Line]], requested: [[Line]], choices: Int) -> Score {
   require current.size > 0, 0 <= choices <= requested.size
   decreases (line_count(current), current.size, choices)
-  claim result.records >= 0
+  claim result.refusals >= 0 and result.records >= 0
 
   block = current[current.size - 1]
   rest = current[..current.size - 1]
@@ -74,7 +77,7 @@ pub spec fn best_among(current: [[Line]], requested: [[Line]], choices: Int) -> 
 pub spec fn pair_score(block: [Line], wanted: [Line]) -> Score {
   require can_pair(block, wanted)
   decreases (block.size, 0, 0)
-  claim result.records >= 0
+  claim result.refusals >= 0 and result.records >= 0
 
   quantity = wanted[0].goods.quantity
   head = Score {
@@ -83,4 +86,19 @@ pub spec fn pair_score(block: [Line], wanted: [Line]) -> Score {
   }
 
   plus(head, best_score(singly(block[1..]), singly(wanted[1..])))
+}
+
+// No series of edits, in any sequence, can spare the picks where no matching does.
+pub proof fn edits_do_no_better(current: [Line], requested: [Line], edits: [Edit]) {
+  require is_sound(current), not is_component_at(requested, 0)
+  require are_allowed(current, edits), same_goods(replayed(current, edits), requested)
+  claim best_score(blocks_of(current), blocks_of(requested)).refusals == 0
+
+  final = replayed(current, edits)
+  edits_keep_picks(current, edits)
+  blocks_have_heads(final)
+  blocks_have_heads(requested)
+  same_blocks_spare(blocks_of(final), blocks_of(requested))
+  only_picks_matter(blocks_of(final), blocks_of(requested))
+  only_picks_matter(blocks_of(current), blocks_of(requested))
 }

@@ -76,6 +76,14 @@ proof fn one_sorted_order(a: [Group], b: [Group]) {
 
 spec fn are_sorted(groups: [Group]) -> Bool { groups.sorted((a, b) => a.sort_key() < b.sort_key()) }
 
+pub proof fn blocks_join(a: [Line], b: [Line]) {
+  require not is_component_at(b, 0)
+  claim blocks_of(a + b) == blocks_of(a) + blocks_of(b)
+  claim b.size == 0 or blocks_of(b).size > 0
+
+  if b.size > 0 { blocks_join(a, b[..b.size - 1]) }
+}
+
 spec fn lines_with(blocks: [[Line]], goods: Goods) -> Int {
   blocks.sum(block => goods_of(block).count_of(goods))
 }

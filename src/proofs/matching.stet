@@ -68,14 +68,6 @@ proof fn blocks_are_whole(lines: [Line]) {
   if lines.size > 0 { blocks_are_whole(lines[..lines.size - 1]) }
 }
 
-proof fn blocks_join(a: [Line], b: [Line]) {
-  require not is_component_at(b, 0)
-  claim blocks_of(a + b) == blocks_of(a) + blocks_of(b)
-  claim b.size == 0 or blocks_of(b).size > 0
-
-  if b.size > 0 { blocks_join(a, b[..b.size - 1]) }
-}
-
 proof fn one_block(block: [Line]) {
   require is_whole(block)
   claim blocks_of(block) == [block] and has_no_orphans(block)
@@ -186,7 +178,7 @@ proof fn turns_join(
   if are_whole(a_from + b_from) and are_whole(a_to + b_to) {
     prove are_whole(a_from) and are_whole(b_from) and are_whole(a_to) and are_whole(b_to)
     stand_together(a, b)
-    blocks_join(lines_after(a), lines_after(b))
+    order.blocks_join(lines_after(a), lines_after(b))
     prove line_up(blocks_of(lines_after(a)) + blocks_of(lines_after(b)), a_to + b_to)
   }
 }
