@@ -98,6 +98,12 @@ pub fn decide(current: Order, requested: Order) -> Decision {
     every refusal in refusals { is_fair(refusal, current.lines, requested.lines) }
   }
 
+  // The edits fit the records' fields.
+  claim if result is :accepted(amendment) {
+    amendment.edits.size <= 2 * order.max_lines
+      and every step in amendment.edits { step.index < order.max_lines }
+  }
+
   // No order stops the others in its file. The recursion only goes from a bundle to its components.
   claim never panics except ["deep recursion"]
   claim terminates
@@ -116,6 +122,8 @@ pub fn decide(current: Order, requested: Order) -> Decision {
     if refusals.size > 0 { return :refused(refusals) }
     proof plan_is_safe(changes, current.lines, requested.lines)
     edits = plan.edits_for(changes)
+    proof plan.plan_is_short(changes)
+    proof positions_fit(current.lines, edits)
   }
 
   :accepted(

@@ -20,7 +20,15 @@ pub type Comparison {
       and same_goods(@old_writer.final.lines, @request.requested.lines)
   }
 
-  claim if @decision is :refused(_) { @new_writer.records.is_empty() }
+  // There's a record for each edit, and the old reader ended with just the lines that were meant.
+  claim match @decision {
+    :accepted(accepted) => accepted.current == @request.current
+      and accepted.requested == @request.requested
+      and @new_writer.records.size == accepted.edits.size
+      and @new_writer.final == accepted.final
+    :refused(_) => @new_writer.records.is_empty() and @new_writer.final == @request.current
+  }
+
   claim @new_writer.canceled_picks == 0
 
 // The old programs and the new one don't agree, or Python didn't answer. No input should cause it.
@@ -28,16 +36,28 @@ pub data ComparisonFailed { id: OrderId, reason: Text }
 
 pub fn Comparison.of(request: Request) -> Comparison {
   claim if succeeds { result.request == request }
+  claim if succeeds {
+    result.decision == amendment.decide(request.current, request.requested)
+  }
+
   claim if succeeds and same_goods(request.current.lines, request.requested.lines) {
     result.new_writer.records.is_empty()
   }
 
-  decision = amendment.decide(request.current, request.requested)
-  (new_records, expected) = match decision {
-    :accepted(accepted) => (records.encode(request.id, accepted.edits), accepted.final)
-    :refused(_) => (List<Text>(), request.current)
+  // The old reader was given this order and the very records that are kept.
+  claim if succeeds {
+    any Legacy.apply(id, lines, written) returned reading {
+      id == request.id
+        and lines == request.current.lines
+        and written == result.new_writer.records
+        and reading is :ok(:applied(applied))
+        and applied.lines == result.new_writer.final.lines
+        and applied.canceled_picks == 0
+    }
   }
 
+  (decision, new_records) = write(request)
+  expected = if decision is :accepted(accepted) { accepted.final } else { request.current }
   new_writer = trial(request, new_records)
   if new_writer.final != expected or new_writer.canceled_picks > 0 {
     fail failure(request, "the old reader didn't do what the new writer meant")
@@ -51,6 +71,20 @@ pub fn Comparison.of(request: Request) -> Comparison {
   }
 
   Comparison { request, decision, new_writer, old_writer }
+}
+
+// All of the new writer's work. The old programs can't make this claim, since an exception in
+// Python is a panic here.
+fn write(request: Request) -> (Decision, List<Text>) {
+  claim never panics except ["deep recursion"]
+
+  decision = amendment.decide(request.current, request.requested)
+  written = match decision {
+    :accepted(accepted) => records.encode(request.id, accepted.edits)
+    :refused(_) => List<Text>()
+  }
+
+  (decision, written)
 }
 
 fn trial(request: Request, written: [Text]) -> Trial {

@@ -41,6 +41,9 @@ fn read_requests(options: Options) -> List<Request> {
 }
 
 fn compare_all(requests: [Request]) -> List<Comparison> {
+  // Every request is answered, in its turn.
+  claim if succeeds { result.map(compared => compared.request) == requests }
+
   requests.map(request => Comparison.of(request)) catch e {
     fail Failure.comparison_failed("order {e.id}: {e.reason}, so no records were saved")
   }

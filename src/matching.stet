@@ -89,7 +89,7 @@ pub fn best_plan(current: Order, requested: Order) -> List<Change> {
     blocks_of(requested.lines),
     blocks_of(requested.lines).size,
   )
-  proof plan_is_short(changes)
+  proof plan.plan_is_short(changes)
   prove lines_after(changes).size == requested.lines.size
   changes
 }

@@ -43,3 +43,11 @@ proof fn refusals_are_fair(
     }
   }
 }
+
+proof fn positions_fit(lines: [Line], edits: [Edit]) {
+  require lines.size <= order.max_lines, are_allowed(lines, edits)
+  claim replayed(lines, edits).size <= order.max_lines
+  claim every step in edits { step.index < order.max_lines }
+
+  if edits.size > 0 { positions_fit(lines, edits[..edits.size - 1]) }
+}

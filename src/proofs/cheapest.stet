@@ -336,9 +336,3 @@ proof fn one_more_is_covered(
     }
   }
 }
-
-proof fn plan_is_short(changes: [Change]) {
-  claim changes.size <= lines_before(changes).size + lines_after(changes).size
-
-  if changes.size > 0 { plan_is_short(changes[..changes.size - 1]) }
-}

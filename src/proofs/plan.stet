@@ -41,3 +41,9 @@ proof fn kept_lines_stay(plan: [Change]) {
 
   if plan.size > 0 { kept_lines_stay(plan[..plan.size - 1]) }
 }
+
+pub proof fn plan_is_short(changes: [Change]) {
+  claim changes.size <= lines_before(changes).size + lines_after(changes).size
+
+  if changes.size > 0 { plan_is_short(changes[..changes.size - 1]) }
+}
