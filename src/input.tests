@@ -1,4 +1,4 @@
-import ./samples { order_of }
+import ./samples { SampleFile, file_of, generated_order, order_of }
 
 test "bundles are flattened into lines" {
   source = `
@@ -15,6 +15,19 @@ test "bundles are flattened into lines" {
       requested: order_of("*BOX:1 TEA:4 *KIT:2 +MUG:4"),
     },
   ]
+}
+
+// The old reader is given the lines that were read, so no later check would notice lost picks.
+test "every line of every order is read, with its picks" (file: SampleFile) {
+  requests = parse_requests(file_of(file))
+  expect requests.size == file.size
+  for at, sample in file {
+    expect requests[at] == Request {
+      id: "A{at}",
+      current: generated_order(sample.current, sample.has_picks),
+      requested: generated_order(sample.requested, false),
+    }
+  }
 }
 
 fn problem_in(source: Str) -> Text {

@@ -1,6 +1,9 @@
 // These tests run the real main on a simulated machine, with the real Python.
 import server/scenarios { CommandResult, check_all_or_nothing, read_file, run_command }
+import ./amendment
 import ./legacy { Legacy }
+import ./records
+import ./samples { SampleFile, file_of, generated_order }
 
 const example: [u8] = embed "../example/requests.json"
 
@@ -22,6 +25,25 @@ test "accepted orders are saved though another is refused" with scenarios {
     expect ran.stdout.ends_with("3 orders: 1 amended, 1 unchanged, 1 refused\n")
     expect read_file("records") == example_records
     expect run_command("-", input: example) == ran
+  })
+}
+
+test "every accepted order's records are saved, wherever the refused ones are" (file: SampleFile)
+    with scenarios {
+  var expected = "", exit_code = 0
+  for at, sample in file {
+    current = generated_order(sample.current, sample.has_picks)
+    match amendment.decide(current, generated_order(sample.requested, false)) {
+      :accepted(accepted) => for record in records.encode("A{at}", accepted.edits) {
+        expected.add("{record}\n")
+      }
+      :refused(_) => exit_code = 1
+    }
+  }
+
+  with_tool(() => {
+    expect run_command("- --out records", input: file_of(file)).exit_code == exit_code
+    expect read_file("records") == expected
   })
 }
 

@@ -53,3 +53,37 @@ pub fn generated_order(entries: [Entry], has_picks: Bool) -> Order {
 fn Unit.word(self, has_picks: Bool) -> Text {
   "{@name.name}:{@quantity}/{if has_picks { @picked() } else { 0 }}"
 }
+
+// The same order as `generated_order` gives, as a list in the file of requests.
+fn json_of(entries: [Entry], is_current: Bool, has_picks: Bool) -> Text {
+  objects = entries.map(entry => {
+    units = entry.components else return entry.head.json(is_current, has_picks)
+    inner = units.map(unit => unit.json(is_current, has_picks)).join(",")
+    "\{{entry.head.fields()},\"components\":[{inner}]}"
+  })
+
+  "[{objects.join(",")}]"
+}
+
+fn Unit.fields(self) -> Text { "\"sku\":\"{@name.name}\",\"quantity\":{@quantity}" }
+
+fn Unit.json(self, is_current: Bool, has_picks: Bool) -> Text {
+  if not is_current { return "\{{@fields()}}" }
+  "\{{@fields()},\"picked\":{if has_picks { @picked() } else { 0 }}}"
+}
+
+// Most requests are refused if the order has picks, so some have none.
+pub data SampleRequest { current: Entries, requested: Entries, has_picks: Bool }
+pub type SampleFile = List<SampleRequest> where it.size <= 4
+
+// The orders' ids are A0, A1 and so on.
+pub fn file_of(requests: [SampleRequest]) -> Text {
+  var objects = List<Text>()
+  for at, request in requests {
+    current = json_of(request.current, true, request.has_picks)
+    requested = json_of(request.requested, false, false)
+    objects.push("\{\"order\":\"A{at}\",\"current\":{current},\"requested\":{requested}}")
+  }
+
+  "[{objects.join(",")}]"
+}

@@ -34,5 +34,12 @@ expect_text err 'no such file or folder'
 expect_exit 3 "$PROGRAM" requests.json --out missing/records.txt
 expect_text err "couldn't save the records"
 
+# The records are saved even if the report can't be printed.
+if [ -w /dev/full ]; then
+  expect_exit 3 sh -c '"$PROGRAM" requests.json --out unreported.txt > /dev/full'
+  expect_text err 'the report is incomplete'
+  diff records.txt unreported.txt
+fi
+
 expect_exit 0 "$PROGRAM" --help
 expect_text out usage
