@@ -286,7 +286,15 @@ fn savings(current: [Block], requested: [Block], rows: [Int], columns: [Int]) ->
 
     block = current[row]
     prove block.size <= line_count(current)
-    gains.push(columns.map(column => saving(block, requested[column])))
+    var row_gains = List<u32>()
+    for done, column in columns {
+      invariant row_gains.size == done
+      invariant every c in 0..done { row_gains[c] == saved(block, requested[columns[c]]) }
+
+      row_gains.push(saving(block, requested[column]))
+    }
+
+    gains.push(row_gains)
   }
 
   gains

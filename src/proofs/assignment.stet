@@ -220,4 +220,16 @@ proof fn prices_are_shares(gains: Gains, columns: [Column], by_row: [Place], by_
   require by_row.size == gains.size, by_index.size == columns.size
   require every column in columns { is_recorded(gains, column, by_row, by_index) }
   claim is_best(gains, by_row, by_index)
+
+  // Each place was filled in from some column. Without these steps the search is long.
+  prove every index in 0..by_index.size { indexes(columns).has(index) } by {
+    prove range_list(0, columns.size)[index] == index
+  }
+
+  prove every row in 0..by_row.size { holders(columns).has(row) } by {
+    count_of_positive(holders(columns), row)
+  }
+
+  prove are_mutual(by_index, by_row)
+  prove are_mutual(by_row, by_index)
 }
