@@ -71,11 +71,9 @@ fn place_every_row(gains: Gains, width: Size) -> Assignment {
 
   var columns = List.filled_by(width, index => Column { index })
   prove indexes(columns) == range_list(0, width)
-  proof nobody_is_placed(holders(columns))
   for row in 0..gains.size {
-    invariant columns.size == width and is_stable(gains, columns)
-    invariant is_permutation(indexes(columns), range_list(0, width))
-    invariant are_placed(holders(columns), row)
+    // The earlier rows each hold a column, and none would rather have another at its price.
+    invariant is_stable(gains, columns) and are_placed(holders(columns), row)
 
     end = search(gains, edit columns, row)
     spec found = columns
@@ -100,16 +98,13 @@ fn search(gains: Gains, edit columns: [Column], row: Int) -> Int {
     and columns[result].holder is none
 
   start_search(gains, edit columns, row)
-  proof same_market(gains, columns, old columns)
   var at = 0
   loop {
-    invariant 0 <= at <= columns.size
-    invariant is_stable(gains, columns) and are_placed(holders(columns), row)
-    invariant is_permutation(indexes(columns), indexes(old columns))
+    // The first `at` columns are the nearest, and the rest have their best distance through those.
     invariant is_searched(gains, columns, row, at)
+    invariant is_permutation(indexes(columns), indexes(old columns))
     decreases columns.size - at
 
-    proof one_is_free(gains, columns, row, at)
     spec unswapped = columns
     bring_nearest(edit columns, at)
     proof swap_keeps_search(gains, unswapped, columns, row, at)
@@ -126,11 +121,6 @@ fn start_search(gains: Gains, edit columns: [Column], row: Int) {
   claim is_same_market(columns, old columns) and is_searched(gains, columns, row, 0)
 
   for at in 0..columns.size {
-    invariant is_same_market(columns, old columns)
-    invariant every column in columns[..at] {
-      column.via is none and column.distance == -surplus(gains, row, column)
-    }
-
     columns[at].distance = -columns[at].surplus_for(gains[row])
     columns[at].via = none
   }
@@ -148,7 +138,6 @@ fn bring_nearest(edit columns: [Column], at: Int) {
   var nearest = at, least = columns[at].distance
   for other in at..columns.size {
     invariant at <= nearest < columns.size and least == columns[nearest].distance
-    invariant every i in at..other { least <= columns[i].distance }
 
     distance = columns[other].distance
     if distance < least or (distance == least and columns[other].holder is none) {
@@ -190,11 +179,7 @@ fn raise_prices(edit columns: [Column], end: Int) {
   claim is_repriced(columns, old columns, (old columns)[end].distance, end)
 
   reach = columns[end].distance
-  for at in 0..end {
-    invariant is_repriced(columns, old columns, reach, at)
-
-    columns[at].price += reach - columns[at].distance
-  }
+  for at in 0..end { columns[at].price += reach - columns[at].distance }
 }
 
 // Moves each holder on the way to `end` one step along it, which leaves a column for `row`.
@@ -211,17 +196,13 @@ fn shift_holders(gains: Gains, edit columns: [Column], row: Int, end: Int) {
         and (i > at or column.holder == (old columns)[i].holder)
     }
 
-    invariant every column in columns { is_settled(gains, old columns, column) }
     invariant is_permutation(
       holders(columns).with_item_at(at, row),
       holders(old columns).with_item_at(end, row),
     )
     decreases at
 
-    spec before = holders(columns).with_item_at(at, row)
-    proof permutation_swapped(before, at, from)
     columns[at].holder = columns[from].holder
-    prove holders(columns).with_item_at(from, row) == before.swapped(at, from)
     at = from
   }
 
@@ -240,7 +221,6 @@ fn places(gains: Gains, columns: [Column]) -> Assignment {
   var by_row = List.filled(gains.size, Place {}), by_index = List.filled(columns.size, Place {})
   proof each_is_once(columns, gains.size)
   for at, column in columns {
-    invariant by_row.size == gains.size and by_index.size == columns.size
     invariant every i in 0..at { is_recorded(gains, columns[i], by_row, by_index) }
 
     by_index[column.index] = Place { partner: column.holder, share: column.price }

@@ -35,7 +35,7 @@ pub proof fn same_goods_have_same_lines(a: [Line], b: [Line]) {
     goods_of(a).count_of(goods) == goods_of(b).count_of(goods)
   } by {
     count_by_blocks(a, goods)
-    count_by_blocks(b, goods)
+    count_by_blocks(b, goods)  // Both orders are counted block by block.
     same_count(blocks_of(a), blocks_of(b), goods)
   }
 }

@@ -63,7 +63,6 @@ fn blocks(lines: [Line]) -> List<Block> {
     invariant 0 <= start < end
     invariant blocks_of(lines[..min(end, lines.size)])
       == if start < lines.size { found + [lines[start..min(end, lines.size)]] } else { found }
-    invariant end <= lines.size or start == lines.size
 
     if end == lines.size or lines[end].goods.kind != :component {
       found.push(lines[start..end])
@@ -90,7 +89,6 @@ pub fn best_plan(current: Order, requested: Order) -> List<Change> {
     blocks_of(requested.lines).size,
   )
   proof plan.plan_is_short(changes)
-  prove lines_after(changes).size == requested.lines.size
   changes
 }
 
@@ -229,8 +227,6 @@ fn copy_places(places: [Place], indexes: [Int], partners: [Int], edit all: [Plac
   claim are_copied(places, indexes, partners, old all, all, places.size)
 
   for at, place in places {
-    invariant are_copied(places, indexes, partners, old all, all, at)
-
     all[indexes[at]] = Place { ..place, partner: place.partner.map(other => partners[other]) }
   }
 }
@@ -279,16 +275,16 @@ fn savings(current: [Block], requested: [Block], rows: [Int], columns: [Int]) ->
   claim result.size == rows.size and are_savings(result, current, requested, rows, columns)
   decreases (line_count(current), 2)
 
-  proof blocks_are_short(current)
   var gains = List<List<u32>>()
   for at, row in rows {
     invariant gains.size == at and are_savings(gains, current, requested, rows, columns)
 
     block = current[row]
-    prove block.size <= line_count(current)
     var row_gains = List<u32>()
     for done, column in columns {
       invariant row_gains.size == done
+
+      // With `map` in place of this loop, a fresh search doesn't find the proof.
       invariant every c in 0..done { row_gains[c] == saved(block, requested[columns[c]]) }
 
       row_gains.push(saving(block, requested[column]))

@@ -7,7 +7,6 @@ proof fn plan_is_safe(changes: [Change], current: [Line], requested: [Line]) {
   claim is_safe(changes)
 
   order.same_goods_have_same_lines(lines_after(changes), requested)
-  permutation_size(goods_of(lines_after(changes)), goods_of(requested))
 }
 
 proof fn lines_of_changes(changes: [Change]) {

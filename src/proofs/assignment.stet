@@ -132,24 +132,10 @@ spec fn is_recorded(gains: Gains, column: Column, by_row: [Place], by_index: [Pl
     }
 }
 
-proof fn nobody_is_placed(held_by: [Int?]) {
-  require every holder in held_by { holder is none }
-  claim are_placed(held_by, 0)
-}
-
 proof fn one_more_is_placed(before: [Int?], after: [Int?], row: Int, at: Int) {
   require 0 <= row < 1 << 56, are_placed(before, row), 0 <= at < before.size, before[at] is none
   require is_permutation(after, before.with_item_at(at, row))
   claim are_placed(after, row + 1)
-}
-
-proof fn one_is_free(gains: Gains, columns: [Column], row: Int, done: Int) {
-  require is_searched(gains, columns, row, done),
-    are_placed(holders(columns), row),
-    row < columns.size
-  claim done < columns.size
-
-  count_of_positive(holders(columns), none)
 }
 
 proof fn same_market(gains: Gains, a: [Column], b: [Column]) {
@@ -165,9 +151,6 @@ proof fn swap_keeps_search(gains: Gains, before: [Column], after: [Column], row:
   claim is_stable(gains, after) and is_searched(gains, after, row, at)
   claim are_placed(holders(after), row) and is_permutation(indexes(after), indexes(before))
 
-  prove is_permutation(after, before)
-
-  permutation_map(after, before, column => column.index)
   permutation_map(after, before, column => column.holder)
 }
 
@@ -198,20 +181,7 @@ proof fn each_is_once(columns: [Column], count: Int) {
     every i in 0..j {
       columns[i].holder is none or columns[i].holder != columns[j].holder
     }
-  } by {
-    held_once(holders(columns), count, i, j)
-    prove holders(columns)[i] == columns[i].holder and holders(columns)[j] == columns[j].holder
   }
-}
-
-proof fn held_once(held_by: [Int?], count: Int, i: Int, j: Int) {
-  require are_placed(held_by, count), 0 <= i < j < held_by.size
-  claim held_by[i] is none or held_by[i] != held_by[j]
-
-  prove held_by == held_by[..j] + held_by[j..]
-
-  count_of_concat(held_by[..j], held_by[j..], held_by[i])
-  prove held_by[..j].count_of(held_by[i]) > 0 and held_by[j..].count_of(held_by[j]) > 0
 }
 
 proof fn prices_are_shares(gains: Gains, columns: [Column], by_row: [Place], by_index: [Place]) {
@@ -222,13 +192,9 @@ proof fn prices_are_shares(gains: Gains, columns: [Column], by_row: [Place], by_
   claim is_best(gains, by_row, by_index)
 
   // Each place was filled in from some column. Without these steps the search is long.
-  prove every index in 0..by_index.size { indexes(columns).has(index) } by {
-    prove range_list(0, columns.size)[index] == index
-  }
+  prove every index in 0..by_index.size { indexes(columns).has(index) }
 
-  prove every row in 0..by_row.size { holders(columns).has(row) } by {
-    count_of_positive(holders(columns), row)
-  }
+  prove every row in 0..by_row.size { holders(columns).has(row) }
 
   prove are_mutual(by_index, by_row)
   prove are_mutual(by_row, by_index)

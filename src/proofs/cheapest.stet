@@ -79,16 +79,13 @@ proof fn score_is_within(current: [[Line]], requested: [[Line]], choices: Int) {
 
   if current.last() is some(block) {
     rest = current[..current.size - 1]
-    prove line_count(current) == line_count(rest) + block.size
     if choices == 0 {
       score_is_within(rest, requested, requested.size)
     } else {
       score_is_within(current, requested, choices - 1)
       wanted = requested[choices - 1]
       if can_pair(block, wanted) {
-        pair_is_within(block, wanted)
         score_is_within(rest, requested.without(choices - 1), requested.size - 1)
-        prove line_count(requested) == line_count(requested.without(choices - 1)) + wanted.size
       }
     }
   }
@@ -138,7 +135,6 @@ proof fn none_is_cheaper(
         requested.size - 1,
       )
       take_pair(current, requested, rows, columns, at)
-      prove rows[last].share + columns[at].share >= saved(current[last], requested[at])
     }
   }
 }
@@ -185,9 +181,6 @@ proof fn best_is_least(current: [[Line]], requested: [[Line]], choices: Int, at:
     if can_pair(block, requested[choices - 1]) {
       pair_is_within(block, requested[choices - 1])
       score_is_within(rest, requested.without(choices - 1), requested.size - 1)
-      prove line_count(current) == line_count(rest) + block.size
-      prove line_count(requested)
-        == line_count(requested.without(choices - 1)) + requested[choices - 1].size
     }
   }
 }
@@ -211,21 +204,13 @@ proof fn shares_are_reached(
   claim weight(best_score(current, requested)) <= cost_by_shares(current, requested, rows, columns)
   decreases current.size
 
-  if current.size == 0 {
-    prove every place in columns { place.share == 0 }
-  } else {
+  if current.size == 0 {} else {
     last = current.size - 1
-    prove line_count(current[..last]) <= line_count(current)
     if rows[last].partner is some(at) {
       others = rows[..last].map(row => renumbered(row, at))
-      prove line_count(requested.without(at)) <= line_count(requested)
-      prove are_mutual(others, columns.without(at))
-      prove are_mutual(columns.without(at), others)
-      prove are_exact(current[..last], requested.without(at), others, columns.without(at))
       shares_are_reached(current[..last], requested.without(at), others, columns.without(at))
       prove shares(others) == shares(rows[..last])
       best_is_least(current, requested, requested.size, at)
-      take_pair(current, requested, rows, columns, at)
     } else {
       shares_are_reached(current[..last], requested, rows[..last], columns)
       best_is_least(current, requested, requested.size, 0)
@@ -245,14 +230,6 @@ spec fn added_cost(requested: [[Line]], columns: [Place], indexes: [Int]) -> Int
 proof fn all_are_added(requested: [[Line]], columns: [Place], indexes: [Int]) {
   require requested.size == columns.size, is_permutation(indexes, range_list(0, columns.size))
   claim added_cost(requested, columns, indexes) == line_count(requested) - shares(columns)
-
-  prove every n in 0..columns.size + 1 {
-    added_cost(requested, columns, range_list(0, n))
-      == line_count(requested[..n]) - shares(columns[..n])
-  }
-
-  prove added_cost(requested, columns, indexes)
-    == added_cost(requested, columns, range_list(0, columns.size))
 }
 
 proof fn blocks_are_short(all: [[Line]]) {

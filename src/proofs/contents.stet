@@ -21,11 +21,9 @@ proof fn equal_groups(a: Group, x: [Line], b: Group, y: [Line]) {
   require is_group_of(a, x), has_sorted_components(a), is_group_of(b, y), has_sorted_components(b)
   claim (a == b) == is_permutation(goods_of(x), goods_of(y))
 
+  // Only a head isn't a component, so the heads agree. The components have just one sorted order.
   if is_permutation(goods_of(x), goods_of(y)) {
-    prove is_permutation([a.head] + a.components, [b.head] + b.components)
-    prove ([b.head] + b.components).count_of(a.head) > 0
-    prove a.head == b.head
-    prove is_permutation(a.components, b.components)
+    prove a.head == b.head and is_permutation(a.components, b.components)
     permutation_sorted(a.components, b.components, (p, q) => p.sort_key() < q.sort_key())
   }
 }
@@ -47,13 +45,11 @@ proof fn same_groups(a: [Group], x: [Line], b: [Group], y: [Line]) {
 
   groups = a + b
   blocks = blocks_of(x) + blocks_of(y)
-  prove stand_for(groups, blocks)
   prove every i in 0..groups.size {
     a.count_of(groups[i]) == copies(blocks_of(x), blocks[i])
       and b.count_of(groups[i]) == copies(blocks_of(y), blocks[i])
   } by {
     count_copies(a, blocks_of(x), groups[i], blocks[i])
-    count_copies(b, blocks_of(y), groups[i], blocks[i])
   }
 }
 
@@ -101,8 +97,6 @@ proof fn same_count(a: [[Line]], b: [[Line]], goods: Goods) {
   decreases a.size
 
   if a.last() is some(last) {
-    prove copies(a, last) > 0
-    prove copies(b, last) > 0
     if b.find_where(other => is_permutation(goods_of(other), goods_of(last))) is some(at) {
       rest = a[..a.size - 1]
       prove every block in rest + b.without(at) {
@@ -114,9 +108,6 @@ proof fn same_count(a: [[Line]], b: [[Line]], goods: Goods) {
       }
 
       same_count(rest, b.without(at), goods)
-      permutation_count_of(goods_of(b[at]), goods_of(last), goods)
     }
-  } else if b.last() is some(last) {
-    prove copies(b, last) > 0
   }
 }

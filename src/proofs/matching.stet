@@ -80,7 +80,6 @@ proof fn removal_turns(changes: [Change], block: [Line]) {
   claim turns(changes, [block], [])
 
   prove lines_before(changes) == block and lines_after(changes).size == 0
-  prove every at in 0..changes.size + 1 { lines_kept(changes[at..]).size == 0 }
 }
 
 proof fn addition_turns(changes: [Change], block: [Line]) {
@@ -125,7 +124,6 @@ proof fn pair_turns(inner: [Change], block: [Line], wanted: [Line]) {
   singly_joined(wanted[1..])
   changes = [Change.kept(block[0], wanted[0].goods)] + inner
   prove lines_before(changes) == block
-  prove lines_after(changes) == [Line { ..block[0], goods: wanted[0].goods }] + lines_after(inner)
   prove goods_of(lines_after(changes)) == [wanted[0].goods] + goods_of(lines_after(inner))
   prove goods_of(wanted) == [wanted[0].goods] + goods_of(wanted[1..])
   prove converts(changes, block, wanted)
@@ -135,12 +133,9 @@ proof fn pair_turns(inner: [Change], block: [Line], wanted: [Line]) {
       goods_of(wanted[1..]),
       goods => goods.kind == :component,
     )
-    prove are_components(lines_after(inner))
     only_components(inner)
-    prove is_whole(lines_after(changes))
     one_block(lines_after(changes))
     prove lines_kept(changes) == [block[0]] + lines_kept(inner)
-    prove stands_alone(changes)
   }
 }
 
@@ -148,15 +143,11 @@ proof fn stand_together(a: [Change], b: [Change]) {
   require stands_alone(a), stands_alone(b)
   claim stands_alone(a + b)
 
-  prove lines_kept(a + b) == lines_kept(a) + lines_kept(b)
-  prove lines_after(a + b) == lines_after(a) + lines_after(b)
   prove every at in 0..a.size {
     lines_kept((a + b)[at + 1..]) == lines_kept(a[at + 1..]) + lines_kept(b)
   } by {
     prove (a + b)[at + 1..] == a[at + 1..] + b
   }
-
-  prove every at in a.size..a.size + b.size { (a + b)[at + 1..] == b[at - a.size + 1..] }
 }
 
 proof fn turns_join(
@@ -170,16 +161,13 @@ proof fn turns_join(
   require turns(a, a_from, a_to), turns(b, b_from, b_to)
   claim turns(a + b, a_from + b_from, a_to + b_to)
 
-  prove lines_after(a + b) == lines_after(a) + lines_after(b)
   prove goods_of(lines_after(a + b)) == goods_of(lines_after(a)) + goods_of(lines_after(b))
   prove goods_of(lines_of(a_to + b_to)) == goods_of(lines_of(a_to)) + goods_of(lines_of(b_to))
   prove converts(a + b, lines_of(a_from + b_from), lines_of(a_to + b_to))
 
   if are_whole(a_from + b_from) and are_whole(a_to + b_to) {
-    prove are_whole(a_from) and are_whole(b_from) and are_whole(a_to) and are_whole(b_to)
     stand_together(a, b)
     order.blocks_join(lines_after(a), lines_after(b))
-    prove line_up(blocks_of(lines_after(a)) + blocks_of(lines_after(b)), a_to + b_to)
   }
 }
 
@@ -241,7 +229,6 @@ proof fn after_pair(
       [],
       run,
     )
-    prove chosen(requested, sequence(rows[..at + 1], columns)) == placed + [requested[wanted]] + run
   }
 }
 
@@ -285,7 +272,6 @@ proof fn comes_with_anchor(rows: [Place], columns: [Place], done: Int, at: Int) 
     comes_with_anchor(rows, columns, done - 1, at)
     if rows[done - 1].partner is some(wanted) {
       count_in_range(wanted + 1, run_end(columns, wanted + 1), at)
-      prove (wanted <= at < run_end(columns, wanted + 1)) == (anchor(columns, at) == wanted)
     }
   }
 }
@@ -322,13 +308,10 @@ proof fn all_are_turned(changes: [Change], current: [[Line]], requested: [[Line]
 
   placed = chosen(requested, indexes)
   prove chosen(requested, range_list(0, requested.size)) == requested
-  prove is_permutation(placed, requested)
   prove every line in lines_of(placed) + lines_of(requested) {
     lines_of(placed).count_of(line) == lines_of(requested).count_of(line)
   } by {
     count_by_blocks(placed, line)
-    count_by_blocks(requested, line)
-    permutation_sum(placed, requested, block => block.count_of(line))
   }
 
   prove is_permutation(lines_of(placed), lines_of(requested))

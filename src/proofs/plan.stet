@@ -30,10 +30,8 @@ proof fn insertion_is_allowed(plan: [Change], at: Int, step: Edit) {
 
   kept_from(plan, at)
   kept_lines_stay(plan[at + 1..])
-  prove plan == plan[..at] + [plan[at]] + plan[at + 1..]
   prove lines_after(plan)
     == lines_after(plan[..at]) + [Line { goods: step.goods }] + lines_after(plan[at + 1..])
-  prove lines_after(plan)[step.index].goods == step.goods
 }
 
 proof fn kept_lines_stay(plan: [Change]) {

@@ -35,7 +35,6 @@ proof fn one_more_spares(current: [[Line]], requested: [[Line]], extra: Int) {
     rest = current[..current.size - 1]
     fewer = requested.without(extra)
     choices_spare(current, fewer, fewer.size)
-    choices_spare(current, requested, requested.size)
     one_more_spares(rest, requested, extra)
     prove every at in 0..fewer.size {
       if fits(block, fewer[at]) and can_spare(rest, fewer.without(at)) {
@@ -44,9 +43,7 @@ proof fn one_more_spares(current: [[Line]], requested: [[Line]], extra: Int) {
     } by {
       wanted = if at < extra { at } else { at + 1 }
       moved = if at < extra { extra - 1 } else { extra }
-      prove fewer.without(at) == requested.without(wanted).without(moved)
       one_more_spares(rest, requested.without(wanted), moved)
-      prove fits(block, requested[wanted]) and can_spare(rest, requested.without(wanted))
     }
   }
 }
@@ -89,10 +86,8 @@ proof fn only_picks_matter(current: [[Line]], requested: [[Line]]) {
 
   if current.last() is some(block) {
     rest = current[..current.size - 1]
-    prove line_count(current) == line_count(rest) + block.size
     choices_spare(current, requested, requested.size)
     if picked_lines(block) == 0 {
-      prove picks_of(current) == picks_of(rest)
       only_picks_matter(rest, requested)
       prove every at in 0..requested.size {
         if can_spare(rest, requested.without(at)) { can_spare(rest, requested) }
@@ -101,11 +96,8 @@ proof fn only_picks_matter(current: [[Line]], requested: [[Line]]) {
       }
     } else {
       prove picks_of(current) == picks_of(rest) + [thinned(block)]
-      prove picks_of(current)[..picks_of(current).size - 1] == picks_of(rest)
       choices_spare(picks_of(current), requested, requested.size)
-      thinned_has_the_picks(block)
       picks_singly(block[1..])
-      prove thinned(block)[1..] == picks_in(block[1..])
       prove every at in 0..requested.size {
         fits(block, requested[at]) == fits(thinned(block), requested[at])
           and can_spare(rest, requested.without(at))
@@ -150,14 +142,10 @@ proof fn same_lines_spare(a: [Line], b: [Line]) {
   if a.last() is some(last) {
     rest = a[..a.size - 1]
     prove goods_of(a) == goods_of(rest) + [last.goods]
-    prove goods_of(b).has(last.goods)
     if goods_of(b).find(last.goods) is some(at) {
-      prove goods_of(b.without(at)) == goods_of(b).without(at)
       prove is_permutation(goods_of(rest), goods_of(b).without(at))
       same_lines_spare(rest, b.without(at))
       choices_spare(singly(a), singly(b), b.size)
-      prove singly(a)[..a.size - 1] == singly(rest)
-        and singly(b).without(at) == singly(b.without(at))
       prove fits([last], singly(b)[at])
     }
   }
@@ -170,12 +158,6 @@ proof fn same_block_fits(a: [Line], b: [Line]) {
     is_permutation(goods_of(a), goods_of(b))
   claim fits(a, b)
 
-  prove goods_of(a) == [a[0].goods] + goods_of(a[1..])
-    and goods_of(b) == [b[0].goods] + goods_of(b[1..])
-  prove goods_of(b).has(a[0].goods)
-  prove a[0].goods == b[0].goods
-  prove is_permutation(goods_of(a[1..]), goods_of(b[1..]))
-
   same_lines_spare(a[1..], b[1..])
 }
 
@@ -187,8 +169,6 @@ proof fn same_blocks_spare(a: [[Line]], b: [[Line]]) {
   decreases a.size
 
   if a.last() is some(last) {
-    prove copies(a, last) > 0
-    prove copies(b, last) > 0
     if b.find_where(other => is_permutation(goods_of(other), goods_of(last))) is some(at) {
       rest = a[..a.size - 1]
       prove every block in rest + b.without(at) {
@@ -222,11 +202,9 @@ proof fn outline_by_blocks(lines: [Line]) {
   if lines.last() is some(last) {
     above = lines[..lines.size - 1]
     outline_by_blocks(above)
-    blocks_have_heads(above)
     if last.goods.kind == :component and blocks_of(above).last() is some(bundle) {
       prove (bundle + [last])[1..] == bundle[1..] + [last]
       prove thinned(bundle + [last]) == thinned(bundle) + picks_in([last])
-      prove outline(lines) == outline(above) + picks_in([last])
     } else {
       prove outline(lines) == outline(above) + [bare(last)]
       prove thinned([last]) == [bare(last)]
