@@ -31,7 +31,8 @@ SPEC.md is a brief, so these were decided here. The owner may want them otherwis
 - A line only matches one with the same SKU and kind, and a component only within its own bundle.
   SKUs are compared exactly, including their case.
 - Two lines with one SKU stay two lines. The match that cancels picks on the fewest lines is chosen,
-  and a refusal lists those lines, numbered as in the current order.
+  and a refusal lists those lines, numbered as in the current order. Where matches are equally good,
+  the choice is arbitrary, but the same on every run.
 - A bundle has no picks of its own, and may have no components.
 - An empty `requested` list cancels the whole order. A missing one is an error.
 - A file is rejected whole if it has an unknown field, or lists an order twice.

@@ -32,6 +32,7 @@ Without `--out`, it only reports. `-` reads the requests from standard input.
 | 2 | The command line or the input is wrong. Nothing was saved. |
 | 3 | The records couldn't be saved, or the report couldn't be printed after they were. |
 | 4 | The old programs disagreed with the new writer, or didn't answer. Nothing was saved. |
+| 101 | A bug. If it's an exception in the old programs, nothing was saved. |
 
 ## The input
 It's a JSON list like [example/requests.json](example/requests.json). Each entry has an `order` id,
@@ -43,24 +44,35 @@ The [record's fields](legacy/records.py) allow 999 lines in an order (counting c
 quantities from 1 to 999,999, and ids of 12 and SKUs of 20 ASCII characters with no spaces.
 
 ## How sure it is
-**Proved**
-- Once lines are matched, every edit has the right position: making the edits one after another
-  gives exactly the planned lines.
+**Proved,** for every order and request, once they've been read
+- An accepted amendment's edits, made one after another by position, give exactly the requested
+  items and quantities, with each component in the requested bundle.
+- After every edit, each picked line is still there, as the same SKU, with the same picks and at
+  least that many units. No edit leaves a component without its bundle, or puts it under another.
 - An order whose requested goods are the ones it holds gets no records, and nor does a refused one.
-- No edit that passes the writer's check cancels a picked unit, leaves a component without its
-  bundle, or puts it under another.
+- A request is refused only if no series of edits could meet it without canceling picks or breaking
+  up a bundle on the way.
+- A refusal lists just the lines whose picks would be canceled by one way of meeting the request.
+  No way of matching the lines would list fewer, or give an accepted request fewer edits.
+- The writer never panics or loops forever in deciding a request, and never panics in writing its
+  records, so one order can't stop the others that way. This leaves out running out of memory or
+  stack, though its recursion only goes from a bundle to its components.
+- Two orders are taken to hold the same goods just when each item, and each bundle with its
+  components, is in one as often as in the other.
 
-**Checked on every run,** before anything is saved
-- Each amendment's edits pass that check, and give exactly the requested items and quantities. It's
-  proved that no amendment can skip this. If one failed, the program would panic (exit code 101).
-- The old reader, given the very records that will be saved, reaches the same lines with no picks
+The proofs stop at the edits. They take an edit to do what `edited` in src/edits.stet says, and to be
+allowed when `is_allowed` says so. That the warehouse reads the records that way is checked or tested.
+
+**Checked on every run,** before anything is saved. It's proved that no order skips this.
+- The old reader, given the records that are to be saved, reaches the same lines with no picks
   canceled. For an accepted request, the old writer's records give the same goods.
 
 **Only tested**
-- That a request is refused only when it has to be, and that the edits are the fewest. A model
-  that tries every match agrees on generated orders.
-- Deciding whether two orders hold the same goods, which the proofs and checks above rely on.
-- Reading the JSON, spelling the records, the report, and all of the Python.
+- Reading the JSON, picks included. Both writers and the old reader start from what was read, so the
+  check above wouldn't notice a mistake there.
+- That the old reader takes an edit with no picks canceled just when it's allowed.
+- Where a new line goes among the others, and that deletions come first.
+- Spelling the records, copying them into the file, the report, the exit codes and all of the Python.
 - That a crash leaves the records file either as it was or complete.
 
 An order of 999 lines that all have one SKU takes under a second. A file of 100,000 six-line orders
@@ -68,5 +80,8 @@ takes about a minute and 600 MB.
 
 ## The code
 legacy/ has the old writer, the old reader and the record layout, which src/legacy.py calls in a
-sandbox. In src/, a request goes through input, matching (which line becomes which), plan (positions
-and sequence), amendment (the check), records, comparison and report.
+sandbox. In src/, a request goes through input, matching (which line becomes which, as solved by
+assignment), plan (positions and sequence), amendment (the check), records, comparison and report.
+
+The rules are claimed in amendment.stet, in the terms that edits.stet, contents.stet and score.stet
+define. The lemmas are in src/proofs/, and proofs/found/ holds the prover's longer searches.
