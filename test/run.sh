@@ -28,6 +28,9 @@ sed -n 's/^  A100/A100/p' out | diff - records.txt
 expect_exit 1 "$PROGRAM" - < requests.json
 diff "$example/report.txt" out
 
+expect_exit 2 "$PROGRAM" - --out requests.json < requests.json
+diff "$example/requests.json" requests.json
+
 expect_exit 2 "$PROGRAM" missing
 expect_text err 'no such file or folder'
 
