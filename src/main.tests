@@ -1,5 +1,5 @@
 // These tests run the real main on a simulated machine, with the real Python.
-import server/scenarios { CommandResult, check_all_or_nothing, read_file, run_command }
+import server/scenarios { CommandResult, check_all_or_nothing, read_file, run_command, write_file }
 import ./amendment
 import ./legacy { Legacy }
 import ./records
@@ -65,6 +65,19 @@ test "bad input saves nothing" with scenarios {
       == CommandResult { exit_code: 2, stderr: "amend: --out is the file of requests\n" }
     expect read_file("records") == "earlier\n"
     expect read_file("in") == example.utf8()
+  })
+}
+
+test "the records never replace the requests, whichever way those were read" (file: SampleFile)
+    with scenarios {
+  requests = file_of(file)
+  with_tool(() => {
+    write_file("in", requests)
+    for source in ["in", "-"] {
+      expect run_command("{source} --out in", input: requests)
+        == CommandResult { exit_code: 2, stderr: "amend: --out is the file of requests\n" }
+      expect read_file("in") == requests
+    }
   })
 }
 

@@ -31,6 +31,30 @@ diff "$example/report.txt" out
 expect_exit 2 "$PROGRAM" - --out requests.json < requests.json
 diff "$example/requests.json" requests.json
 
+# However the requests arrive, and whatever --out calls their file, they're never replaced. Any
+# other file is, even one of the same size.
+ln -s requests.json symbolic
+ln requests.json hard
+for reading in \
+  '"$PROGRAM" requests.json' \
+  '"$PROGRAM" symbolic' \
+  '"$PROGRAM" - < requests.json' \
+  '"$PROGRAM" - <> requests.json' \
+  '"$PROGRAM" /dev/stdin < requests.json' \
+  'cat requests.json | "$PROGRAM" -' \
+  'cat requests.json | "$PROGRAM" /dev/stdin'
+do
+  for name in requests.json "$PWD/requests.json" symbolic hard; do
+    expect_exit 2 sh -c "$reading"' --out "$0"' "$name"
+    expect_text err '--out is the file of requests'
+    diff "$example/requests.json" "$name"
+  done
+
+  tr A B < requests.json > other
+  expect_exit 1 sh -c "$reading --out other"
+  diff records.txt other
+done
+
 expect_exit 2 "$PROGRAM" missing
 expect_text err 'no such file or folder'
 
