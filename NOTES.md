@@ -36,5 +36,7 @@ SPEC.md is a brief, so these were decided here. The owner may want them otherwis
 - A bundle has no picks of its own, and may have no components.
 - An empty `requested` list cancels the whole order. A missing one is an error.
 - A file is rejected whole if it has an unknown field, or lists an order twice.
-- `--out` replaces its file, even with nothing if there are no records. It can't be the input file.
+- `--out` replaces its file, even with nothing if there are no records. It can't be the input file,
+  or a file with the same bytes as the input. Requests that were changed on their way through a pipe
+  can't be traced to their file, so that one isn't protected.
 - Each call of the old writer or reader gets 60 seconds, and the run fails if one takes longer.

@@ -25,19 +25,28 @@ claim before save_records(_, saved) { last compare_all returned compared and sav
 claim never uses files except [files.read, save_records]
 
 fn read_requests(options: Options) -> List<Request> {
-  source = {
-    if options.requests.path() is some(from)
-        and options.out is some(to)
-        and io.is_same_file(from, to.path()) {
+  {
+    from = options.requests.path()
+    source = io.reader_or_stdin(from).read_all()
+    requests = input.parse_requests(source) catch e { fail Failure.bad_input(e.message) }
+    if options.out is some(out) and is_source(out.path(), from, source) {
       fail Failure.bad_input("--out is the file of requests")
     }
 
-    io.reader_or_stdin(options.requests.path()).read_all()
+    requests
   } catch io.Error(e) {
     fail Failure.bad_input("{e}")
   }
+}
 
-  input.parse_requests(source) catch e { fail Failure.bad_input(e.message) }
+// True if `path` is the file that `contents` were read from. What comes through a pipe has no path
+// to compare, so a file with just those bytes counts too.
+fn is_source(path: Path, from: Path?, contents: [u8]) -> Bool {
+  if from is some(named) and io.is_same_file(named, path) { return true }
+  io.stat(path) is some(stat)
+    and stat.kind == :file
+    and stat.size == contents.size
+    and io.read(path) == contents
 }
 
 fn compare_all(requests: [Request]) -> List<Comparison> {

@@ -81,6 +81,14 @@ test "the records never replace the requests, whichever way those were read" (fi
   })
 }
 
+test "an empty pipe isn't mistaken for an empty file of records" with scenarios {
+  with_tool(() => {
+    write_file("records", "")
+    expect run_command("- --out records", input: "")
+      == CommandResult { exit_code: 2, stderr: "amend: must be JSON, but is empty\n" }
+  })
+}
+
 test "whatever fails, the file holds the earlier records or all the new ones" with scenarios {
   with_tool(() => check_all_or_nothing("in --out records"))
 }
