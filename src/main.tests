@@ -1,7 +1,9 @@
 // These tests run the real main on a simulated machine, with the real Python.
+import sim
 import server/scenarios { CommandResult, check_all_or_nothing, read_file, run_command, write_file }
 import ./amendment
 import ./legacy { Legacy }
+import ./order { Line }
 import ./records
 import ./samples { SampleFile, file_of, generated_order }
 
@@ -99,6 +101,31 @@ test "nothing is saved if the old reader rejects a record" with scenarios {
     message = "order A100: the old reader rejected record 2: it's out of sequence"
     expect run_command("in --out records")
       == CommandResult { exit_code: 4, stderr: "amend: {message}, so no records were saved\n" }
+    expect read_file("records") == "earlier\n"
+  })
+}
+
+// An exception in Python, or the end of its process, reaches Stet as a panic.
+type Crashing {}
+
+Crashing is Legacy {
+  fn write(self, _order_id: Str, _current: [Line], _requested: [Line]) -> Legacy.write {
+    panic("Python crashed")
+  }
+
+  fn apply(self, _order_id: Str, _current: [Line], _records: [Text]) -> Legacy.apply {
+    panic("Python crashed")
+  }
+}
+
+test "a crash of the old reader is reported with its order" with scenarios, Legacy = Crashing {} {
+  sim.allow_panics(1)
+  with_tool(() => {
+    ran = run_command("in --out records")
+    expect ran.exit_code == 4
+    expect ran.stderr.ends_with(
+      "amend: order A100: the old reader crashed, so no records were saved\n"
+    )
     expect read_file("records") == "earlier\n"
   })
 }
