@@ -31,8 +31,8 @@ Without `--out`, it only reports. `-` reads the requests from standard input.
 | 1 | Some were refused, as in the example. The others' records were saved. |
 | 2 | The command line or the input is wrong. Nothing was saved. |
 | 3 | The records couldn't be saved, or the report couldn't be printed after they were. |
-| 4 | The old programs disagreed with the new writer, or didn't answer. Nothing was saved. |
-| 101 | A bug. If it's an exception in the old programs, nothing was saved. |
+| 4 | The old programs disagreed with the new writer, crashed or didn't answer. Nothing was saved. |
+| 101 | A bug. |
 
 ## The input
 It's a JSON list like [example/requests.json](example/requests.json). Each entry has an `order` id,

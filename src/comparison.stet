@@ -1,4 +1,5 @@
 // Runs both writers on a request, and has the old reader apply what each of them wrote.
+import tasks
 import ./amendment { Decision }
 import ./legacy { Legacy }
 import ./order { Order, OrderId, same_goods }
@@ -63,9 +64,7 @@ pub fn Comparison.of(request: Request) -> Comparison {
     fail failure(request, "the old reader didn't do what the new writer meant")
   }
 
-  :ok(old_records) = Legacy.write(request.id, request.current.lines, request.requested.lines)
-    else fail failure(request, "the old writer didn't answer")
-  old_writer = trial(request, old_records)
+  old_writer = trial(request, old_records(request))
   if not old_writer.final.has_same_goods(request.requested) {
     fail failure(request, "the old writer didn't give the requested goods")
   }
@@ -87,11 +86,28 @@ fn write(request: Request) -> (Decision, List<Text>) {
   (decision, written)
 }
 
+// An exception in Python, or the end of its process, is a panic. So each call of it is isolated.
+fn old_records(request: Request) -> List<Text> {
+  answer = tasks.isolated(() => {
+    Legacy.write(request.id, request.current.lines, request.requested.lines)
+  }) catch tasks.StopReport(_) {
+    fail failure(request, "the old writer crashed")
+  }
+
+  :ok(written) = take answer else fail failure(request, "the old writer didn't answer")
+  written
+}
+
 fn trial(request: Request, written: [Text]) -> Trial {
   claim if succeeds { result.records == written }
 
-  :ok(reading) = Legacy.apply(request.id, request.current.lines, written)
-    else fail failure(request, "the old reader didn't answer")
+  answer = tasks.isolated(() => {
+    Legacy.apply(request.id, request.current.lines, written)
+  }) catch tasks.StopReport(_) {
+    fail failure(request, "the old reader crashed")
+  }
+
+  :ok(reading) = answer else fail failure(request, "the old reader didn't answer")
   match reading {
     :rejected(reason) => fail failure(request, "the old reader rejected {reason}")
     :applied(applied) => {
