@@ -35,6 +35,18 @@ pub type Comparison {
 // The old programs and the new one don't agree, or Python didn't answer. No input should cause it.
 pub data ComparisonFailed { id: OrderId, reason: Text }
 
+// True if the old reader was given this order and the trial's records, and answered as it says.
+spec fn was_read(request: Request, tried: Trial) -> Bool {
+  any Legacy.apply(id, lines, written) returned reading {
+    id == request.id
+      and lines == request.current.lines
+      and written == tried.records
+      and reading is :ok(:applied(applied))
+      and applied.lines == tried.final.lines
+      and applied.canceled_picks == tried.canceled_picks
+  }
+}
+
 pub fn Comparison.of(request: Request) -> Comparison {
   claim if succeeds { result.request == request }
   claim if succeeds {
@@ -45,16 +57,18 @@ pub fn Comparison.of(request: Request) -> Comparison {
     result.new_writer.records.is_empty()
   }
 
-  // The old reader was given this order and the very records that are kept.
+  // The old writer was given this request, and the old reader the very records that are kept.
   claim if succeeds {
-    any Legacy.apply(id, lines, written) returned reading {
+    any Legacy.write(id, current, requested) returned answer {
       id == request.id
-        and lines == request.current.lines
-        and written == result.new_writer.records
-        and reading is :ok(:applied(applied))
-        and applied.lines == result.new_writer.final.lines
-        and applied.canceled_picks == 0
+        and current == request.current.lines
+        and requested == request.requested.lines
+        and answer == :ok(result.old_writer.records)
     }
+  }
+
+  claim if succeeds {
+    was_read(request, result.new_writer) and was_read(request, result.old_writer)
   }
 
   (decision, new_records) = write(request)

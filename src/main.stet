@@ -20,7 +20,11 @@ const some_refused: u8 = 1
 
 type Failure = bad_input(Text) | comparison_failed(Text) | write_failed(Text)
 
-// No record is saved until every order has been through the old reader.
+// No record is saved until every order that was read has been through the old reader.
+claim before compare_all(requests) {
+  last input.parse_requests returned parsed and requests == parsed
+}
+
 claim before save_records(_, saved) { last compare_all returned compared and saved == compared }
 claim never uses files except [files.read, save_records]
 
