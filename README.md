@@ -75,8 +75,8 @@ allowed when `is_allowed` says so. That the warehouse reads the records that way
 - Spelling the records, copying them into the file, the report, the exit codes and all of the Python.
 - That a crash leaves the records file either as it was or complete.
 
-An order of 999 lines that all have one SKU takes under a second. A file of 100,000 six-line orders
-takes about a minute and 600 MB.
+An order of 999 lines that all have one SKU takes up to a second or two. A file of 100,000 six-line
+orders takes up to a minute, and about 600 MB.
 
 ## The code
 legacy/ has the old writer, the old reader and the record layout, which src/legacy.py calls in a

@@ -74,6 +74,10 @@ check("one bundle of 998", [shuffled([bundle(998)])])
 check("333 bundles of 2", [shuffled([bundle(2) for _ in range(333)])])
 check("27 bundles of 36", [shuffled([bundle(36) for _ in range(27)])])
 
+# The slowest that's been found: only one matching spares the picks, and it changes every line.
+stairs = [{"sku": "TEA", "quantity": n + 1, "picked": n} for n in range(999, 0, -1)]
+check("999 lines, each lowered to its picks", [(stairs, [{"sku": "TEA", "quantity": n} for n in range(1, 1000)])])
+
 unpicked = [{"sku": f"OLD{n:017}", "quantity": 999_999, "picked": 0} for n in range(999)]
 check("999 lines replaced", [(unpicked, [{"sku": f"NEW{n:017}", "quantity": 999_999} for n in range(999)])])
 check("5,000 orders", [shuffled([item("TEA"), item("JAM"), bundle(3)]) for _ in range(5000)])
