@@ -13,6 +13,14 @@ SPEC.md is a brief, so these were decided here. The owner may want them otherwis
   units to pick. Changing a bundle's quantity doesn't change its components.
 - **May picked units pass from one line to another?** No, since no record can do that. Merging two
   picked lines of one SKU, or moving a picked component out of its bundle, is refused.
+- **Should a request that lists a bundle's SKU without `components` be an error?** It's taken as a loose
+  item, so the bundle and its components are deleted, unless they have picks.
+- **Should a failed run remove the records that an earlier run left in `--out`?** They stay, so a script
+  that ignores the exit code would send them twice. Exit code 3 doesn't tell a script which records
+  are there, since it's also for a report that couldn't be printed. That could have its own code.
+- **May the records and the report go to the same place?** It isn't prevented. `--out /dev/stdout` prints
+  the records and then the report. With `--out FILE > FILE` the records replace the report, so only
+  the exit code shows that anything was refused.
 
 ## Rules that always hold
 1. Applying an accepted amendment gives exactly the items and quantities that I requested.
@@ -39,4 +47,5 @@ SPEC.md is a brief, so these were decided here. The owner may want them otherwis
 - `--out` replaces its file, even with nothing if there are no records. It can't be the input file,
   or a file with the same bytes as the input. Requests that were changed on their way through a pipe
   can't be traced to their file, so that one isn't protected.
+- A run that's killed as it saves may leave a hidden, partial `.FILE.….saving~` beside the records.
 - Each call of the old writer or reader gets 60 seconds, and the run fails if one takes longer.

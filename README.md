@@ -73,6 +73,7 @@ allowed when `is_allowed` says so. That the warehouse reads the records that way
 - That the old reader takes an edit with no picks canceled just when it's allowed.
 - Where a new line goes among the others, and that deletions come first.
 - Spelling the records, copying them into the file, the report, the exit codes and all of the Python.
+- That `--out` doesn't replace the requests.
 - That a crash leaves the records file either as it was or complete.
 
 An order of 999 lines that all have one SKU takes up to a second or two. A file of 100,000 six-line
