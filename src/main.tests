@@ -70,6 +70,96 @@ test "bad input saves nothing" with scenarios {
   })
 }
 
+// A bundle as the warehouse holds it, and as it's requested with and without its components.
+const held_kit = `
+  {"sku": "KIT", "quantity": 2, "components":
+  [{"sku": "MUG", "quantity": 2, "picked": 0}, {"sku": "TEA", "quantity": 4, "picked": 0}]}
+  `
+const whole_kit = `
+  {"sku": "KIT", "quantity": 2, "components":
+  [{"sku": "MUG", "quantity": 2}, {"sku": "TEA", "quantity": 4}]}
+  `
+const loose_kit = `{"sku": "KIT", "quantity": 2}`
+
+fn request_json(id: Str, current: [Str], requested: [Str]) -> Text {
+  "\{\"order\":\"{id}\",\"current\":[{current.join(",")}],\"requested\":[{requested.join(",")}]}"
+}
+
+fn run_requests(requests: [Text]) -> CommandResult {
+  run_command("- --out records", input: "[{requests.join(",")}]")
+}
+
+fn needs_components(id: Str, sku: Str) -> CommandResult {
+  CommandResult {
+    exit_code: 2,
+    stderr: "amend: order {id}, requested: bundle {sku} needs its `components`\n",
+  }
+}
+
+test "a bundle that's requested without its components is wrong input" with scenarios {
+  with_tool(() => {
+    expect run_requests([request_json("K1", [held_kit], [loose_kit])])
+      == needs_components("K1", "KIT")
+
+    // Null counts as missing, one of two bundles is enough, and picks make no difference.
+    jam = request_json(
+      "J1",
+      [`{"sku": "JAM", "quantity": 1, "picked": 0}`],
+      [`{"sku": "JAM", "quantity": 2}`],
+    )
+    picked_kit = held_kit.replace(`"picked": 0`, `"picked": 2`)
+    null_kit = `{"sku": "KIT", "quantity": 2, "components": null}`
+    expect run_requests([jam, request_json("K2", [held_kit, picked_kit], [whole_kit, null_kit])])
+      == needs_components("K2", "KIT")
+
+    // The first such order is named, and the first such SKU in its request.
+    box =
+      `{"sku": "BOX", "quantity": 1, "components": [{"sku": "PEN", "quantity": 1, "picked": 1}]}`
+    expect run_requests([
+      request_json("K3", [box, held_kit], [loose_kit, `{"sku": "BOX", "quantity": 1}`]),
+      request_json("K1", [held_kit], [loose_kit]),
+    ]) == needs_components("K3", "KIT")
+
+    expect read_file("records") == "earlier\n"
+  })
+}
+
+test "a bundle can be removed, emptied, lowered, or made from or joined by a loose item"
+    with scenarios {
+  held_loose = `{"sku": "KIT", "quantity": 2, "picked": 0}`
+  held_one = `{"sku": "KIT", "quantity": 1, "picked": 0}`
+  picked_kit = `
+    {"sku": "KIT", "quantity": 2, "components":
+    [{"sku": "MUG", "quantity": 2, "picked": 2}, {"sku": "TEA", "quantity": 4, "picked": 4}]}
+    `
+  one_kit = whole_kit.replace(`"KIT", "quantity": 2`, `"KIT", "quantity": 1`)
+  with_tool(() => {
+    ran = run_requests([
+      request_json("K4", [held_kit], [whole_kit, `{"sku": "KIT", "quantity": 1}`]),
+      request_json("K5", [held_kit, held_one], [`{"sku": "KIT", "quantity": 3}`]),
+      request_json("K6", [held_kit], [`{"sku": "KIT", "quantity": 2, "components": []}`]),
+      request_json("K7", [held_loose], [whole_kit]),
+      request_json("K8", [picked_kit], [one_kit]),
+    ])
+    expect ran.exit_code == 0
+    expect read_file("records") == """
+      K4          0001I004LKIT                 000001
+      K5          0001D003CTEA                 000004
+      K5          0002D002CMUG                 000002
+      K5          0003D001BKIT                 000002
+      K5          0004Q001LKIT                 000003
+      K6          0001D003CTEA                 000004
+      K6          0002D002CMUG                 000002
+      K7          0001D001LKIT                 000002
+      K7          0002I001BKIT                 000002
+      K7          0003I002CMUG                 000002
+      K7          0004I003CTEA                 000004
+      K8          0001Q001BKIT                 000001
+
+      """
+  })
+}
+
 test "the records never replace the requests, whichever way those were read" (file: SampleFile)
     with scenarios {
   requests = file_of(file)
