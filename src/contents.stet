@@ -40,6 +40,18 @@ pub proof fn same_goods_have_same_lines(a: [Line], b: [Line]) {
   }
 }
 
+// True if, for some SKU, `after` has both fewer bundles and more loose items than `before`.
+pub spec fn loosens_a_bundle(before: [Line], after: [Line]) -> Bool {
+  any line in after {
+    lines_of(after, line.goods.sku, :bundle) < lines_of(before, line.goods.sku, :bundle)
+      and lines_of(after, line.goods.sku, :item) > lines_of(before, line.goods.sku, :item)
+  }
+}
+
+spec fn lines_of(lines: [Line], sku: Str, kind: Kind) -> Int {
+  goods_of(lines).count(goods => goods.sku == sku and goods.kind == kind)
+}
+
 // A loose item, or a bundle with its components.
 pub data Group { head: Goods, components: List<Goods> }
 

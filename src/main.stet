@@ -6,6 +6,7 @@ import io
 import system
 import ./comparison { Comparison, Request }
 import ./input
+import ./order { loosens_a_bundle }
 import ./report
 
 // Works out the records that amend each order, and compares them with the old writer's.
@@ -27,6 +28,13 @@ claim before compare_all(requests) {
 
 claim before save_records(_, saved) { last compare_all returned compared and saved == compared }
 claim never uses files except [files.read, save_records]
+
+// No records that are saved leave an order with a loose item in place of a bundle.
+claim before save_records(_, saved) {
+  every compared in saved {
+    not loosens_a_bundle(compared.request.current.lines, compared.new_writer.final.lines)
+  }
+}
 
 fn read_requests(options: Options) -> List<Request> {
   {

@@ -5,7 +5,7 @@ import ./amendment
 import ./legacy { FinalOrder, Legacy }
 import ./order { Line }
 import ./records
-import ./samples { SampleFile, SampleRequest, file_of, generated_order }
+import ./samples { Name, SampleFile, SampleRequest, file_of, generated_order }
 
 const example: [u8] = embed "../example/requests.json"
 
@@ -121,6 +121,21 @@ test "a bundle that's requested without its components is wrong input" with scen
     ]) == needs_components("K3", "KIT")
 
     expect read_file("records") == "earlier\n"
+  })
+}
+
+// This reads the saved records, as the warehouse would, and doesn't count lines as the rule does.
+test "no records delete a bundle and insert a loose item of its SKU" (sample: SampleRequest)
+    with scenarios {
+  with_tool(() => {
+    write_file("records", "")
+    expect run_command("- --out records", input: file_of([sample])).exit_code <= 2
+    saved = read_file("records") else panic("the file is never removed")
+    changes =
+      saved.lines().map(record => "{record[16..17]} {record[20..21]} {record[21..41].trim()}")
+    for sku in Name.all {
+      expect not (changes.has("D B {sku.name}") and changes.has("I L {sku.name}"))
+    }
   })
 }
 
