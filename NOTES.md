@@ -13,8 +13,6 @@ SPEC.md is a brief, so these were decided here. The owner may want them otherwis
   units to pick. Changing a bundle's quantity doesn't change its components.
 - **May picked units pass from one line to another?** No, since no record can do that. Merging two
   picked lines of one SKU, or moving a picked component out of its bundle, is refused.
-- **Should a request that lists a bundle's SKU without `components` be an error?** It's taken as a loose
-  item, so the bundle and its components are deleted, unless they have picks.
 - **Should a failed run remove the records that an earlier run left in `--out`?** They stay, so a script
   that ignores the exit code would send them twice. Exit code 3 doesn't tell a script which records
   are there, since it's also for a report that couldn't be printed. That could have its own code.
@@ -31,6 +29,7 @@ SPEC.md is a brief, so these were decided here. The owner may want them otherwis
    the order gets no records.
 6. No record goes out unless the old reader gets the same goods from both writers' records for
    every accepted order.
+7. No run replaces a bundle with a new loose line of the same SKU.
 
 ## Other rules
 - Lines that stay keep their sequence. A new line goes after the line before it in the request, or
@@ -44,6 +43,9 @@ SPEC.md is a brief, so these were decided here. The owner may want them otherwis
 - A bundle has no picks of its own, and may have no components.
 - An empty `requested` list cancels the whole order. A missing one is an error.
 - A file is rejected whole if it has an unknown field, or lists an order twice.
+- It's also rejected whole if a request has fewer bundle lines and more loose item lines of one SKU
+  than its order, picked or not. Components aren't loose items, and `"components": []` is a bundle.
+  The message names the first such order, and the first such SKU among its requested loose items.
 - `--out` replaces its file, even with nothing if there are no records. It can't be the input file,
   or a file with the same bytes as the input. Requests that were changed on their way through a pipe
   can't be traced to their file, so that one isn't protected.

@@ -40,6 +40,10 @@ its `current` lines as the warehouse holds them, and all the `requested` lines t
 A line has a `sku` and a `quantity`, and a bundle also has `components`, whose quantities are the
 total units to pick. Each current item and component has to say how many are `picked`.
 
+A request is wrong if, for any SKU, it has both fewer bundle lines and more loose item lines than its
+current order, as when a bundle's `components` is forgotten or `null`. So really turning a bundle
+into a loose item takes two runs: one that removes the bundle, and then one that adds the item.
+
 The [record's fields](legacy/records.py) allow 999 lines in an order (counting components),
 quantities from 1 to 999,999, and ids of 12 and SKUs of 20 ASCII characters with no spaces.
 

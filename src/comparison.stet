@@ -2,7 +2,7 @@
 import tasks
 import ./amendment { Decision }
 import ./legacy { Legacy }
-import ./order { Order, OrderId, same_goods }
+import ./order { Order, OrderId, loosens_a_bundle, same_goods }
 import ./records
 
 pub data Request { id: OrderId, current: Order, requested: Order }
@@ -31,6 +31,11 @@ pub type Comparison {
   }
 
   claim @new_writer.canceled_picks == 0
+
+  // The records only put a loose item in place of a bundle if the request does.
+  claim if loosens_a_bundle(@request.current.lines, @new_writer.final.lines) {
+    loosens_a_bundle(@request.current.lines, @request.requested.lines)
+  }
 
 // The old programs and the new one don't agree, or Python didn't answer. No input should cause it.
 pub data ComparisonFailed { id: OrderId, reason: Text }
@@ -83,6 +88,9 @@ pub fn Comparison.of(request: Request) -> Comparison {
     fail failure(request, "the old writer didn't give the requested goods")
   }
 
+  proof order.same_goods_loosen_alike(
+    request.current.lines, new_writer.final.lines, request.requested.lines,
+  )
   Comparison { request, decision, new_writer, old_writer }
 }
 

@@ -52,6 +52,23 @@ spec fn lines_of(lines: [Line], sku: Str, kind: Kind) -> Int {
   goods_of(lines).count(goods => goods.sku == sku and goods.kind == kind)
 }
 
+// Returns the SKU of the first loose item in `requested` that would take the place of a bundle.
+pub fn Order.loosened_bundle(self, requested: Order) -> Sku? {
+  claim (result is not none) == loosens_a_bundle(@lines, requested.lines)
+
+  found = try requested.lines.first_where(line => {
+    line.goods.kind == :item
+      and requested.count(line.goods.sku, :bundle) < @count(line.goods.sku, :bundle)
+      and requested.count(line.goods.sku, :item) > @count(line.goods.sku, :item)
+  })
+
+  found.goods.sku
+}
+
+fn Order.count(self, sku: Str, kind: Kind) -> Int {
+  @lines.count(line => line.goods.kind == kind and line.goods.sku == sku)
+}
+
 // A loose item, or a bundle with its components.
 pub data Group { head: Goods, components: List<Goods> }
 

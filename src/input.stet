@@ -1,7 +1,7 @@
 // Reads the file of requests, in which components are nested inside their bundles.
 import json { Json }
 import ./comparison { Request }
-import ./order { Goods, Line, Order, OrderId, Picked, Quantity, Sku, max_lines }
+import ./order { Goods, Line, Order, OrderId, Picked, Quantity, Sku, loosens_a_bundle, max_lines }
 
 data RequestJson { order: OrderId, current: List<CurrentLine>, requested: List<RequestedLine> }
 
@@ -22,6 +22,12 @@ RequestJson is Json
 pub data InvalidInput { message: Text }
 
 pub fn parse_requests(source: [u8]) -> List<Request> {
+  claim if succeeds {
+    every request in result {
+      not loosens_a_bundle(request.current.lines, request.requested.lines)
+    }
+  }
+
   entries = json.decode_strict<List<RequestJson>>(source) catch e {
     fail InvalidInput { message: "{e}" }
   }
@@ -37,11 +43,19 @@ pub fn parse_requests(source: [u8]) -> List<Request> {
 
     current = entry.current.flat_map(line => line.flattened())
     requested = entry.requested.flat_map(line => line.flattened())
-    requests.push(Request {
+    request = Request {
       id: entry.order,
       current: checked_order(current, "order {entry.order}, current"),
       requested: checked_order(requested, "order {entry.order}, requested"),
-    })
+    }
+
+    if request.current.loosened_bundle(request.requested) is some(sku) {
+      fail InvalidInput {
+        message: "order {entry.order}, requested: bundle {sku} needs its `components`",
+      }
+    }
+
+    requests.push(request)
   }
 
   requests

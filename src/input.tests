@@ -1,4 +1,4 @@
-import ./samples { SampleFile, file_of, generated_order, order_of }
+import ./samples { SampleFile, file_of, generated_order, order_of, valid_requests }
 
 test "bundles are flattened into lines" {
   source = `
@@ -18,7 +18,8 @@ test "bundles are flattened into lines" {
 }
 
 // The old reader is given the lines that were read, so no later check would notice lost picks.
-test "every line of every order is read, with its picks" (file: SampleFile) {
+test "every line of every order is read, with its picks" (drawn: SampleFile) {
+  file = valid_requests(drawn)
   requests = parse_requests(file_of(file))
   expect requests.size == file.size
   for at, sample in file {
@@ -68,6 +69,20 @@ test "every value has to fit its field" {
     == `"[0].order": must be 1 to 12 ASCII characters, with no spaces`
   expect problem("", List<Text>.filled(1000, `{"sku": "TEA", "quantity": 1}`).join(","))
     == "order A1, requested: there are 1000 lines, and records can only reach 999"
+}
+
+test "a file is wrong just if a loose item takes a bundle's place, and the first is named" (
+  file: SampleFile,
+) {
+  for at, sample in file {
+    if sample.loosened() is some(sku) {
+      expect problem_in(file_of(file))
+        == "order A{at}, requested: bundle {sku.name} needs its `components`"
+      return
+    }
+  }
+
+  expect problem_in(file_of(file)) == "none"
 }
 
 test "a missing request doesn't cancel the order" {

@@ -5,7 +5,7 @@ import ./amendment
 import ./legacy { FinalOrder, Legacy }
 import ./order { Line }
 import ./records
-import ./samples { Name, SampleFile, SampleRequest, file_of, generated_order }
+import ./samples { Name, SampleFile, SampleRequest, file_of, generated_order, valid_requests }
 
 const example: [u8] = embed "../example/requests.json"
 
@@ -30,8 +30,9 @@ test "accepted orders are saved though another is refused" with scenarios {
   })
 }
 
-test "every accepted order's records are saved, wherever the refused ones are" (file: SampleFile)
+test "every accepted order's records are saved, wherever the refused ones are" (drawn: SampleFile)
     with scenarios {
+  file = valid_requests(drawn)
   var expected = "", exit_code = 0
   for at, sample in file {
     current = generated_order(sample.current, sample.has_picks)
@@ -177,7 +178,7 @@ test "a bundle can be removed, emptied, lowered, or made from or joined by a loo
 
 test "the records never replace the requests, whichever way those were read" (file: SampleFile)
     with scenarios {
-  requests = file_of(file)
+  requests = file_of(valid_requests(file))
   with_tool(() => {
     write_file("in", requests)
     for source in ["in", "-"] {

@@ -29,6 +29,22 @@ test "any other difference does" {
   expect not order_of("TEA:1 *KIT:1 +MUG:1 *BOX:1").has_same_goods(order_of(other))
 }
 
+fn loosened(current: Str, requested: Str) -> Sku? {
+  order_of(current).loosened_bundle(order_of(requested))
+}
+
+test "a loosened bundle is found by counting lines, and not units or components" {
+  expect loosened("*KIT:1 *KIT:1 KIT:9", "*KIT:2 KIT:1 KIT:1") == "KIT"
+  expect loosened("*KIT:1 +KIT:1", "KIT:1") == "KIT"
+  expect loosened("*KIT:2 KIT:1", "*KIT:1 KIT:2") is none
+  expect loosened("*KIT:1", each("", "kit:1", "*BOX:1 +KIT:1")) is none
+  expect loosened("*KIT:1 +MUG:1", "MUG:1") is none
+}
+
+test "of several, the one whose loose item comes first is found" {
+  expect loosened("*BOX:1 *BOX:1 *KIT:1", "*BOX:1 +BOX:1 TEA:1 KIT:1 BOX:1") == "KIT"
+}
+
 fn after(action: Action, index: Size, word: Str) -> List<Line> {
   var order = order_of("TEA:5/3 JAM:1 *KIT:1 +MUG:2")
   order.apply(Edit { action, index, goods: line(word).goods })

@@ -76,6 +76,29 @@ fn Unit.json(self, is_current: Bool, has_picks: Bool) -> Text {
 pub data SampleRequest { current: Entries, requested: Entries, has_picks: Bool }
 pub type SampleFile = List<SampleRequest> where it.size <= 4
 
+// The first requested loose item whose SKU has fewer bundles and more loose items than it had.
+pub fn SampleRequest.loosened(self) -> Name? {
+  for entry in @requested {
+    if entry.components is not none { continue }
+    (bundles, items) = tally(@current, entry.head.name)
+    (wanted_bundles, wanted_items) = tally(@requested, entry.head.name)
+    if wanted_bundles < bundles and wanted_items > items { return entry.head.name }
+  }
+
+  none
+}
+
+fn tally(entries: [Entry], name: Name) -> (Int, Int) {
+  named = entries.filter(entry => entry.head.name == name)
+  items = named.count(entry => entry.components is none)
+  (named.size - items, items)
+}
+
+// Leaves out the requests that are wrong input.
+pub fn valid_requests(requests: [SampleRequest]) -> List<SampleRequest> {
+  requests.filter(request => request.loosened() is none)
+}
+
 // The orders' ids are A0, A1 and so on.
 pub fn file_of(requests: [SampleRequest]) -> Text {
   var objects = List<Text>()

@@ -111,3 +111,16 @@ proof fn same_count(a: [[Line]], b: [[Line]], goods: Goods) {
     }
   }
 }
+
+pub proof fn same_goods_loosen_alike(before: [Line], a: [Line], b: [Line]) {
+  claim if same_goods(a, b) and loosens_a_bundle(before, a) { loosens_a_bundle(before, b) }
+
+  if not same_goods(a, b) { return }
+  same_goods_have_same_lines(a, b)
+  prove every line in a {
+    lines_of(a, line.goods.sku, :bundle) == lines_of(b, line.goods.sku, :bundle)
+      and lines_of(a, line.goods.sku, :item) == lines_of(b, line.goods.sku, :item)
+  }
+
+  prove every line in a { goods_of(b).has(line.goods) }
+}
