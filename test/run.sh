@@ -55,6 +55,18 @@ do
   diff records.txt other
 done
 
+# The records can't go where the report does.
+echo earlier > log.txt
+expect_exit 2 sh -c '"$PROGRAM" requests.json --out log.txt >> log.txt'
+expect_text err '--out is where the report goes'
+echo earlier | diff - log.txt
+
+for name in out /dev/stdout; do
+  expect_exit 2 "$PROGRAM" requests.json --out "$name"
+  expect_text err '--out is where the report goes'
+  diff /dev/null out
+done
+
 expect_exit 2 "$PROGRAM" missing
 expect_text err 'no such file or folder'
 
