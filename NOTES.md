@@ -16,9 +16,6 @@ SPEC.md is a brief, so these were decided here. The owner may want them otherwis
 - **Should a failed run remove the records that an earlier run left in `--out`?** They stay, so a script
   that ignores the exit code would send them twice. Exit code 3 doesn't tell a script which records
   are there, since it's also for a report that couldn't be printed. That could have its own code.
-- **May the records and the report go to the same place?** It isn't prevented. `--out /dev/stdout` prints
-  the records and then the report. With `--out FILE > FILE` the records replace the report, so only
-  the exit code shows that anything was refused.
 
 ## Rules that always hold
 1. Applying an accepted amendment gives exactly the items and quantities that I requested.
@@ -30,6 +27,7 @@ SPEC.md is a brief, so these were decided here. The owner may want them otherwis
 6. No record goes out unless the old reader gets the same goods from both writers' records for
    every accepted order.
 7. No run replaces a bundle with a new loose line of the same SKU.
+8. When a run exits with 0 or 1, the records haven't replaced the report or been mixed with it.
 
 ## Other rules
 - Lines that stay keep their sequence. A new line goes after the line before it in the request, or
@@ -49,5 +47,8 @@ SPEC.md is a brief, so these were decided here. The owner may want them otherwis
 - `--out` replaces its file, even with nothing if there are no records. It can't be the input file,
   or a file with the same bytes as the input. Requests that were changed on their way through a pipe
   can't be traced to their file, so that one isn't protected.
+- `--out` is compared with standard output before the requests are read. /dev/tty counts as standard
+  output whenever that's a terminal, and any name or link for /dev/null counts as /dev/null. If
+  standard output was itself opened as /dev/tty, the terminal's own name isn't recognized.
 - A run that's killed as it saves may leave a hidden, partial `.FILE.….saving~` beside the records.
 - Each call of the old writer or reader gets 60 seconds, and the run fails if one takes longer.

@@ -23,7 +23,8 @@ That saves the records in records.txt, and prints [a report](example/report.txt)
     Order A101: refused
       Line 1, TEA: can't be lowered to 2, with 3 of 5 picked
 
-Without `--out`, it only reports. `-` reads the requests from standard input.
+Without `--out`, it only reports. `-` reads the requests from standard input. `--out` can't
+lead to the same place as standard output, where the report goes, unless that's /dev/null.
 
 | Exit code | Meaning |
 |-|-|
@@ -77,7 +78,7 @@ allowed when `is_allowed` says so. That the warehouse reads the records that way
 - That the old reader takes an edit with no picks canceled just when it's allowed.
 - Where a new line goes among the others, and that deletions come first.
 - Spelling the records, copying them into the file, the report, the exit codes and all of the Python.
-- That `--out` doesn't replace the requests.
+- That `--out` doesn't replace the requests or the report, and isn't mixed with the report.
 - That a crash leaves the records file either as it was or complete.
 
 An order of 999 lines that all have one SKU takes up to a second or two. A file of 100,000 six-line

@@ -38,6 +38,10 @@ claim before save_records(_, saved) {
 
 fn read_requests(options: Options) -> List<Request> {
   {
+    if options.out is some(out) and is_report_place(out.path()) {
+      fail Failure.bad_input("--out is where the report goes")
+    }
+
     from = options.requests.path()
     source = io.reader_or_stdin(from).read_all()
     requests = input.parse_requests(source) catch e { fail Failure.bad_input(e.message) }
@@ -50,6 +54,16 @@ fn read_requests(options: Options) -> List<Request> {
     fail Failure.bad_input("{e}")
   }
 }
+
+// True if `path` leads to the same place as standard output, unless that's /dev/null. /dev/tty is
+// a file of its own, but leads to the terminal.
+fn is_report_place(path: Path) -> Bool {
+  if is_null(path) { return false }
+  io.is_same_file(path, "/dev/stdout")
+    or (Terminal.is_terminal(:output) and io.is_same_file(path, "/dev/tty"))
+}
+
+fn is_null(path: Path) -> Bool { io.is_same_file(path, "/dev/null") }
 
 // True if `path` is the file that `contents` were read from. What comes through a pipe has no path
 // to compare, so a file with just those bytes counts too.
@@ -71,12 +85,15 @@ fn compare_all(requests: [Request]) -> List<Comparison> {
 }
 
 fn save_records(path: Path, comparisons: [Comparison]) {
-  io.save_or_print(
-    path,
-    add => for compared in comparisons {
-      for record in compared.new_writer.records { add("{record}\n") }
-    },
-  ) catch e {
+  {
+    if is_null(path) { return }  // A save only knows it by that one name.
+    io.save_or_print(
+      path,
+      add => for compared in comparisons {
+        for record in compared.new_writer.records { add("{record}\n") }
+      },
+    )
+  } catch e {
     fail Failure.write_failed("couldn't save the records: {e}")
   }
 }
