@@ -75,9 +75,12 @@ expect_text err "couldn't save the records"
 
 # The records are saved even if the report can't be printed.
 if [ -w /dev/full ]; then
-  expect_exit 3 sh -c '"$PROGRAM" requests.json --out unreported.txt > /dev/full'
-  expect_text err 'the report is incomplete'
+  expect_exit 5 sh -c '"$PROGRAM" requests.json --out unreported.txt > /dev/full'
+  expect_text err 'the records were saved, but the report is incomplete'
   diff records.txt unreported.txt
+
+  expect_exit 5 sh -c '"$PROGRAM" requests.json > /dev/full'
+  expect_text err 'amend: the report is incomplete'
 fi
 
 expect_exit 0 "$PROGRAM" --help
