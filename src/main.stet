@@ -113,6 +113,13 @@ fn report_error(exit_code: u8, message: Str) -> u8 {
 }
 
 fn main() -> u8 {
+  // The exit code says whether the records were saved.
+  claim if save_records returned _ { result is 0 | 1 | 5 }
+  claim (result == 3) == (save_records failed _)
+  claim result is 2 | 4
+    or save_records called
+    or not any cli.read<Options>(_, _, _, _, _) returned options { options.out is not none }
+
   options = cli.read<Options>("amend") catch e { return cli.report(e) }
   run(options) catch failure {
     match failure {

@@ -1,6 +1,7 @@
 // These tests run the real main on a simulated machine, with the real Python.
 import sim
 import server/scenarios { CommandResult, check_all_or_nothing, read_file, run_command, write_file }
+import server/scenarios { start_command }
 import ./amendment
 import ./legacy { FinalOrder, Legacy }
 import ./order { Line }
@@ -199,6 +200,20 @@ test "an empty pipe isn't mistaken for an empty file of records" with scenarios 
 
 test "whatever fails, the file holds the earlier records or all the new ones" with scenarios {
   with_tool(() => check_all_or_nothing("in --out records"))
+}
+
+test "if nobody reads the report, the exit code still says that the records were saved"
+    with scenarios {
+  with_tool(() => {
+    process = start_command("- --out records")
+    process.close_output()
+    process.type_bytes(example)
+    process.close_input()
+    expect process.wait_for_exit(10s) == 5
+    expect process.stderr()
+      .starts_with("amend: the records were saved, but the report is incomplete")
+    expect read_file("records") == example_records
+  })
 }
 
 test "nothing is saved if the old reader rejects a record" with scenarios {
