@@ -13,9 +13,6 @@ SPEC.md is a brief, so these were decided here. The owner may want them otherwis
   units to pick. Changing a bundle's quantity doesn't change its components.
 - **May picked units pass from one line to another?** No, since no record can do that. Merging two
   picked lines of one SKU, or moving a picked component out of its bundle, is refused.
-- **Should a failed run remove the records that an earlier run left in `--out`?** They stay, so a script
-  that ignores the exit code would send them twice. Exit code 3 doesn't tell a script which records
-  are there, since it's also for a report that couldn't be printed. That could have its own code.
 
 ## Rules that always hold
 1. Applying an accepted amendment gives exactly the items and quantities that I requested.
@@ -28,6 +25,8 @@ SPEC.md is a brief, so these were decided here. The owner may want them otherwis
    every accepted order.
 7. No run replaces a bundle with a new loose line of the same SKU.
 8. When a run exits with 0 or 1, the records haven't replaced the report or been mixed with it.
+9. After exit code 0, 1 or 5, my `--out` file holds just this run's records. After 2, 3 or 4, the run
+   hasn't changed it.
 
 ## Other rules
 - Lines that stay keep their sequence. A new line goes after the line before it in the request, or

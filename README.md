@@ -31,9 +31,13 @@ lead to the same place as standard output, where the report goes, unless that's 
 | 0 | Every request was accepted. |
 | 1 | Some were refused, as in the example. The others' records were saved. |
 | 2 | The command line or the input is wrong. Nothing was saved. |
-| 3 | The records couldn't be saved, or the report couldn't be printed after they were. |
+| 3 | The records couldn't be saved. |
 | 4 | The old programs disagreed with the new writer, crashed or didn't answer. Nothing was saved. |
+| 5 | The report couldn't be printed. Any records were saved, and some requests may have been refused. |
 | 101 | A bug. |
+
+**In a script, send the `--out` file after exit code 0, 1 or 5, and never otherwise.** It then holds
+just this run's records. After 2, 3 or 4 it's as it was, so it may hold records that you've already sent.
 
 ## The input
 It's a JSON list like [example/requests.json](example/requests.json). Each entry has an `order` id,

@@ -19,7 +19,7 @@ Options is cli.Cli { requests as "REQUESTS", out as "--out FILE" }
 
 const some_refused: u8 = 1
 
-type Failure = bad_input(Text) | comparison_failed(Text) | write_failed(Text)
+type Failure = bad_input(Text) | comparison_failed(Text) | save_failed(Text) | report_lost(Text)
 
 // No record is saved until every order that was read has been through the old reader.
 claim before compare_all(requests) {
@@ -94,7 +94,7 @@ fn save_records(path: Path, comparisons: [Comparison]) {
       },
     )
   } catch e {
-    fail Failure.write_failed("couldn't save the records: {e}")
+    fail Failure.save_failed("couldn't save the records: {e}")
   }
 }
 
@@ -102,7 +102,8 @@ fn run(options: Options) -> u8 {
   comparisons = compare_all(read_requests(options))
   if options.out is some(out) { save_records(out.path(), comparisons) }
   io.write_stdout(report.text(comparisons)) catch e {
-    fail Failure.write_failed("the report is incomplete: {e}")
+    saved = if options.out is none { "" } else { "the records were saved, but " }
+    fail Failure.report_lost("{saved}the report is incomplete: {e}")
   }
 
   if comparisons.any(compared => compared.decision is :refused(_)) { some_refused } else { 0 }
@@ -124,8 +125,9 @@ fn main() -> u8 {
   run(options) catch failure {
     match failure {
       :bad_input(message) => report_error(2, message)
-      :write_failed(message) => report_error(3, message)
+      :save_failed(message) => report_error(3, message)
       :comparison_failed(message) => report_error(4, message)
+      :report_lost(message) => report_error(5, message)
     }
   }
 }
