@@ -1,7 +1,7 @@
 // These tests run the real main on a simulated machine, with the real Python.
 import sim
 import server/scenarios { CommandResult, check_all_or_nothing, read_file, run_command, write_file }
-import server/scenarios { start_command }
+import server/scenarios { main_host, start_command }
 import ./amendment
 import ./legacy { FinalOrder, Legacy }
 import ./order { Line }
@@ -200,6 +200,17 @@ test "an empty pipe isn't mistaken for an empty file of records" with scenarios 
 
 test "whatever fails, the file holds the earlier records or all the new ones" with scenarios {
   with_tool(() => check_all_or_nothing("in --out records"))
+}
+
+test "records that are in place count as saved, though their folder couldn't be synced"
+    with scenarios {
+  with_tool(() => {
+    main_host().set_disk_fault(:error_after(1))  // The file's own sync works.
+    ran = run_command("in --out records")
+    expect read_file("records") == example_records
+    expect ran.exit_code == 1 and ran.stdout == run_command("in").stdout
+    expect ran.stderr.starts_with("amend: the records were saved, but a power cut could undo that")
+  })
 }
 
 test "if nobody reads the report, the exit code still says that the records were saved"
