@@ -213,6 +213,41 @@ test "records that are in place count as saved, though their folder couldn't be 
   })
 }
 
+test "whichever call of the disk fails, the exit code says what's in the file" with scenarios {
+  earlier: Text? = each(none, "earlier\n", example_records)
+  with_tool(() => {
+    // Each run fails one call later than the last, until a run makes no more calls than that.
+    var working_calls = 0
+    loop {
+      main_host().edit_disk(disk => { _ = disk.files.swap_remove("records") })
+      if earlier is some(text) { write_file("records", text) }
+      main_host().edit_disk(disk => { disk.failing_calls = [working_calls] })
+      ran = run_command("in --out records")
+      was_spared = main_host().edit_disk(disk => replace(edit disk.failing_calls, []).size > 0)
+      match ran.exit_code {
+        1 => expect read_file("records") == example_records
+        else => expect ran.exit_code is 2 | 3 and read_file("records") == earlier
+      }
+
+      if was_spared {
+        expect ran.exit_code == 1 and ran.stderr == "" and working_calls > 0
+        break
+      }
+
+      working_calls += 1
+    }
+  })
+}
+
+test "a save that fails isn't taken to have worked because the same records were there"
+    with scenarios {
+  with_tool(() => {
+    write_file("records", example_records)
+    main_host().set_disk_fault(each(:full, :error))
+    expect run_command("in --out records").exit_code == 3
+  })
+}
+
 test "if nobody reads the report, the exit code still says that the records were saved"
     with scenarios {
   with_tool(() => {
