@@ -49,5 +49,7 @@ SPEC.md is a brief, so these were decided here. The owner may want them otherwis
 - `--out` is compared with standard output before the requests are read. /dev/tty counts as standard
   output whenever that's a terminal, and any name or link for /dev/null counts as /dev/null. If
   standard output was itself opened as /dev/tty, the terminal's own name isn't recognized.
+- If the disk fails once the new records are in `--out`, as their folder is synced, they count as saved.
+  The run goes on, and warns that a power cut could undo the save.
 - A run that's killed as it saves may leave a hidden, partial `.FILE.….saving~` beside the records.
 - Each call of the old writer or reader gets 60 seconds, and the run fails if one takes longer.

@@ -69,6 +69,10 @@ fn is_null(path: Path) -> Bool { io.is_same_file(path, "/dev/null") }
 // to compare, so a file with just those bytes counts too.
 fn is_source(path: Path, from: Path?, contents: [u8]) -> Bool {
   if from is some(named) and io.is_same_file(named, path) { return true }
+  holds(path, contents)
+}
+
+fn holds(path: Path, contents: [u8]) -> Bool {
   io.stat(path) is some(stat)
     and stat.kind == :file
     and stat.size == contents.size
@@ -87,12 +91,18 @@ fn compare_all(requests: [Request]) -> List<Comparison> {
 fn save_records(path: Path, comparisons: [Comparison]) {
   {
     if is_null(path) { return }  // A save only knows it by that one name.
-    io.save_or_print(
-      path,
-      add => for compared in comparisons {
-        for record in compared.new_writer.records { add("{record}\n") }
-      },
-    )
+
+    var records = ""
+    for compared in comparisons {
+      for record in compared.new_writer.records { records.add("{record}\n") }
+    }
+
+    earlier = io.stat(path)
+    io.save_or_print(path, add => add(records)) catch e {
+      // A save can still fail once it has replaced the file, as it syncs the folder.
+      if io.stat(path) == earlier or not holds(path, records) { fail e }
+      Log.line("amend: the records were saved, but a power cut could undo that: {e}")
+    }
   } catch e {
     fail Failure.save_failed("couldn't save the records: {e}")
   }
