@@ -1,18 +1,9 @@
 # Notes
 
 ## Open questions
-SPEC.md is a brief, so these were decided here. The owner may want them otherwise.
-
-- **What is the record layout?** None was given. legacy/records.py defines one, and its field widths
-  are the program's only limits.
-- **Does one refused change stop the rest of its order?** Yes. Applying half of a swap would ship both
-  the picked goods and their replacement. Other orders in the same file go ahead.
-- **Is the sequence of lines part of a request?** No. There's no record that moves a line, and a picked
-  line can't be deleted and inserted again, so a request that only rearranges lines is unchanged.
-- **Is a component's quantity for one bundle or for all of them?** For all of them: it's the number of
-  units to pick. Changing a bundle's quantity doesn't change its components.
-- **May picked units pass from one line to another?** No, since no record can do that. Merging two
-  picked lines of one SKU, or moving a picked component out of its bundle, is refused.
+- **Should `--out` also be refused if it's a pipe, or where standard error goes?** Both are allowed,
+  though rule 9 can't be kept there. What a pipe has taken before a save fails can't be taken back,
+  and with `--out FILE 2>> FILE` or `--out /dev/stderr`, an error message lands among the records.
 
 ## Rules that always hold
 1. Applying an accepted amendment gives exactly the items and quantities that I requested.
@@ -29,6 +20,13 @@ SPEC.md is a brief, so these were decided here. The owner may want them otherwis
    hasn't changed it.
 
 ## Other rules
+- The record layout is the one in legacy/records.py, and its field widths are the program's only limits.
+- One refused change stops its whole order. Other orders in the same file go ahead.
+- The sequence of lines is no part of a request, so one that only rearranges lines is unchanged.
+- Picks never pass between lines. Merging two picked lines of one SKU, or moving a picked component out
+  of its bundle, is refused.
+- A component's quantity is the total to pick, and changing its bundle's quantity doesn't change it.
+  So lowering KIT x2 to x1 is accepted, picked or not, when the request keeps the components' totals.
 - Lines that stay keep their sequence. A new line goes after the line before it in the request, or
   after the whole bundle if that's a bundle.
 - Deletions come first, from the bottom up, and then insertions and new quantities, from the top down.
@@ -50,6 +48,8 @@ SPEC.md is a brief, so these were decided here. The owner may want them otherwis
   output whenever that's a terminal, and any name or link for /dev/null counts as /dev/null. If
   standard output was itself opened as /dev/tty, the terminal's own name isn't recognized.
 - If the disk fails once the new records are in `--out`, as their folder is synced, they count as saved.
-  The run goes on, and warns that a power cut could undo the save.
+  The run goes on, and warns that a power cut could undo the save. If the file can't even be read
+  back then, the run can't tell that it was replaced, and exits with 3.
+- `--help` exits with 0 and saves nothing, even beside `--out`.
 - A run that's killed as it saves may leave a hidden, partial `.FILE.….saving~` beside the records.
 - Each call of the old writer or reader gets 60 seconds, and the run fails if one takes longer.
