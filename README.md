@@ -68,6 +68,9 @@ quantities from 1 to 999,999, and ids of 12 and SKUs of 20 ASCII characters with
   stack, though its recursion only goes from a bundle to its components.
 - Two orders are taken to hold the same goods just when each item, and each bundle with its
   components, is in one as often as in the other.
+- No saved amendment leaves its order with both fewer bundle lines and more loose item lines of a SKU.
+- A run exits with 3 just when its step of saving fails, and with 0, 1 or 5 if that step works. With
+  `--out`, it skips that step only if it exits with 2 or 4. What the step leaves in the file is only tested.
 
 The proofs stop at the edits. They take an edit to do what `edited` in src/edits.stet says, and to be
 allowed when `is_allowed` says so. That the warehouse reads the records that way is checked or tested.
@@ -79,11 +82,15 @@ allowed when `is_allowed` says so. That the warehouse reads the records that way
 **Only tested**
 - Reading the JSON, picks included. Both writers and the old reader start from what was read, so the
   check above wouldn't notice a mistake there.
+- That no records delete a bundle and insert a loose item of its SKU, which order and SKU the message
+  names, and that no valid request is rejected for it.
 - That the old reader takes an edit with no picks canceled just when it's allowed.
 - Where a new line goes among the others, and that deletions come first.
-- Spelling the records, copying them into the file, the report, the exit codes and all of the Python.
+- Spelling the records, copying them into the file, the report, the choice among exit codes 0, 1 and 5
+  or between 2 and 4, and all of the Python.
 - That `--out` doesn't replace the requests or the report, and isn't mixed with the report.
-- That a crash leaves the records file either as it was or complete.
+- That a crash leaves the records file either as it was or complete, and that the exit code says which
+  when a call of the disk fails.
 
 An order of 999 lines that all have one SKU takes up to a second or two. A file of 100,000 six-line
 orders takes up to a minute, and about 600 MB.
