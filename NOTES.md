@@ -1,14 +1,17 @@
 # Notes
 
 ## Open questions
-- **Should `--out` also be refused if it's a pipe, or where standard error goes?** Both are allowed,
-  though rule 9 can't be kept there. What a pipe has taken before a save fails can't be taken back,
-  and with `--out FILE 2>> FILE` or `--out /dev/stderr`, an error message lands among the records.
+- **Should a request that's sent again after a partial order ever be wrong input?** It can be, if one
+  SKU is both a bundle and a loose item. Take a picked bundle KIT, loose lines KIT 5 (all picked) and
+  KIT 1, and a request for just two loose lines of KIT 2. The partial order keeps the bundle and one
+  loose line, so the same request now has fewer bundle lines and more loose lines, and its file is
+  rejected with exit code 2. It gets no records, so rule 12 holds, and wrong input is as it was.
 
 ## Rules that always hold
 1. Applying an accepted amendment gives exactly the items and quantities that I requested.
-2. Units that are already picked are never canceled.
-3. No step leaves a component without its bundle, or puts it under another bundle.
+2. Units that are already picked are never canceled, with or without `--nearest`.
+3. No step leaves a component without its bundle, or puts it under another bundle, with or without
+   `--nearest`.
 4. An order that I didn't change gets no records.
 5. A request is refused only if there's no way to meet it without canceling picked units, and then
    the order gets no records.
@@ -17,11 +20,15 @@
 7. No run replaces a bundle with a new loose line of the same SKU.
 8. When a run exits with 0 or 1, the records haven't replaced the report or been mixed with it.
 9. After exit code 0, 1 or 5, my `--out` file holds just this run's records. After 2, 3 or 4, the run
-   hasn't changed it.
+   hasn't changed it. This covers only an ordinary file that nothing else writes to.
+10. A partial order holds every unit that I requested. Its only other units are already picked, and
+    are just those listed to come back.
+11. No record of a partial order goes out until the old reader has reached the nearest order from them.
+12. Once a partial order's records have been applied, the same request gets no more records.
 
 ## Other rules
 - The record layout is the one in legacy/records.py, and its field widths are the program's only limits.
-- One refused change stops its whole order. Other orders in the same file go ahead.
+- Without `--nearest`, one refused change stops its whole order. Other orders in the same file go ahead.
 - The sequence of lines is no part of a request, so one that only rearranges lines is unchanged.
 - Picks never pass between lines. Merging two picked lines of one SKU, or moving a picked component out
   of its bundle, is refused.
@@ -44,6 +51,7 @@
 - `--out` replaces its file, even with nothing if there are no records. It can't be the input file,
   or a file with the same bytes as the input. Requests that were changed on their way through a pipe
   can't be traced to their file, so that one isn't protected.
+- `--out` may be a pipe, or where standard error goes.
 - `--out` is compared with standard output before the requests are read. /dev/tty counts as standard
   output whenever that's a terminal, and any name or link for /dev/null counts as /dev/null. If
   standard output was itself opened as /dev/tty, the terminal's own name isn't recognized.
@@ -53,3 +61,23 @@
 - `--help` exits with 0 and saves nothing, even beside `--out`.
 - A run that's killed as it saves may leave a hidden, partial `.FILE.….saving~` beside the records.
 - Each call of the old writer or reader gets 60 seconds, and the run fails if one takes longer.
+
+## The nearest order
+With `--nearest`, a request that would be refused is partial, and gets records for this order.
+- Each loose SKU is taken by itself. If its requested lines can be had without canceling picks, it gets
+  them. Otherwise its current lines stay, and their total becomes the larger of its requested and picked
+  totals. Units come off from the last line up, never below a line's picks, and a line that reaches 0 is
+  deleted. Extra units go on the last line. What's picked beyond the requested total is to come back.
+- The bundles of each SKU are taken together. If they can't be had as requested, as many as possible are
+  paired with requested ones, so as to leave the fewest units to come back, and then the fewest records.
+  A tie goes the same way on every run, without regard to the limits below.
+- A paired bundle takes the requested quantity, and each SKU among its components goes as a loose one
+  does. A leftover requested bundle is inserted. A leftover current bundle is deleted if it has no picks.
+  Otherwise it keeps its quantity and only its picked units, which all come back. The bundle's own line
+  isn't listed to come back.
+- Picked units count only where they are: among the loose items, or in their own bundle.
+- If the nearest order would pass 999 lines, or 999,999 on a line, the request is refused.
+- If a new line's neighbor in the request is of a SKU that keeps its current lines, the new line goes
+  where it would if that SKU's lines had been matched as requested.
+- The report lists what's to come back in the sequence of each SKU's first line in the current order,
+  among the loose items or in that bundle, even if that line is deleted.
