@@ -38,6 +38,9 @@ lead to the same place as standard output, where the report goes, unless that's 
 
 **In a script, send the `--out` file after exit code 0, 1 or 5, and never otherwise.** It then holds
 just this run's records. After 2, 3 or 4 it's as it was, so it may hold records that you've already sent.
+That promise covers only an ordinary file that nothing else writes to. `--out` may also be a pipe, or
+where standard error goes, but a pipe keeps what it took before a failure, and an error message can
+land among the records.
 
 ## The input
 It's a JSON list like [example/requests.json](example/requests.json). Each entry has an `order` id,
