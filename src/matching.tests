@@ -1,15 +1,7 @@
-import ./samples { order_of }
-
-fn describe(change: Change) -> Text {
-  match change {
-    :kept(line, wanted) => "{wanted.sku}:{line.goods.quantity}>{wanted.quantity}"
-    :removed(line) => "-{line.goods.sku}:{line.goods.quantity}"
-    :added(goods) => "+{goods.sku}:{goods.quantity}"
-  }
-}
+import ./samples { order_of, plan_text }
 
 fn plan_of(current: Str, requested: Str) -> Text {
-  best_plan(order_of(current), order_of(requested)).map(change => describe(change)).join(" ")
+  plan_text(best_plan(order_of(current), order_of(requested)))
 }
 
 test "lines stay where they are, and a new one follows its neighbor in the request" {

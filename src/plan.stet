@@ -22,6 +22,27 @@ pub fn Change.needs_edit(self) -> Bool {
   not (self is :kept(line, wanted) and wanted == line.goods)
 }
 
+// What the line holds now, or for a new one, what it's to hold.
+pub fn Change.goods(self) -> read Goods {
+  match self {
+    :kept(line, _) | :removed(line) => line.goods
+    :added(goods) => goods
+  }
+}
+
+// The line's units before the change, those of them that are picked, and its units afterward.
+pub fn Change.held(self) -> Int {
+  if self is :kept(line, _) | :removed(line) { line.goods.quantity } else { 0 }
+}
+
+pub fn Change.picked(self) -> Int {
+  if self is :kept(line, _) | :removed(line) { line.picked } else { 0 }
+}
+
+pub fn Change.wanted(self) -> Int {
+  if self is :kept(_, goods) | :added(goods) { goods.quantity } else { 0 }
+}
+
 pub spec fn lines_before(plan: [Change]) -> [Line] {
   plan.flat_map(change => match change {
     :kept(line, _) | :removed(line) => [line]

@@ -1,5 +1,7 @@
 // Short ways to write orders in tests.
+import ./nearest { Return }
 import ./order { Goods, Kind, Line, Order }
+import ./plan { Change }
 
 // Reads a line such as "TEA:5/3", which is five of TEA with three picked. A bundle begins with *,
 // and a component with +.
@@ -20,6 +22,30 @@ fn number(digits: Str) -> Int { digits.to_int() else panic("not a number") }
 pub fn lines(words: Str) -> List<Line> { words.words().map(word => line(word)) }
 
 pub fn order_of(words: Str) -> Order { Order.of(lines(words)) }
+
+// Writes a plan as in "TEA:5>3 -JAM:1 +OAT:2".
+pub fn plan_text(changes: [Change]) -> Text {
+  words = changes.map(change => match change {
+    :kept(line, wanted) => "{wanted.sku}:{line.goods.quantity}>{wanted.quantity}"
+    :removed(line) => "-{line.goods.sku}:{line.goods.quantity}"
+    :added(goods) => "+{goods.sku}:{goods.quantity}"
+  })
+
+  words.join(" ")
+}
+
+// Writes what's to come back as in "TEA:1 KIT.MUG:2".
+pub fn returns_text(returns: [Return]) -> Text {
+  words = returns.map(back => {
+    if back.bundle is some(bundle) {
+      "{bundle}.{back.sku}:{back.units}"
+    } else {
+      "{back.sku}:{back.units}"
+    }
+  })
+
+  words.join(" ")
+}
 
 // Generated orders use two SKUs and small numbers, so that lines often compete for a match.
 pub type Name = a | b
