@@ -6,13 +6,17 @@
 // its answer, and whether a request is refused depends on that.
 part proofs/assignment
 
+// This leaves room in an Int to add and subtract a few gains.
+const gain_limit = 1 << 56
+pub type Gain = Int where 0 <= it < gain_limit
+
 // The gain of each pair, by row and then by column.
-pub type Gains = [List<u32>]
+pub type Gains = [List<Gain>]
 
 pub spec fn gain(gains: Gains, row: Int, column: Int) -> Int {
   opaque
 
-  claim 0 <= result < 1 << 32
+  claim 0 <= result < gain_limit
 
   if 0 <= row < gains.size and 0 <= column < gains[row].size { gains[row][column] } else { 0 }
 }
@@ -126,7 +130,7 @@ fn start_search(gains: Gains, edit columns: [Column], row: Int) {
   }
 }
 
-fn Column.surplus_for(self, row: [u32]) -> Int { Int(row[@index]) - @price }
+fn Column.surplus_for(self, row: [Gain]) -> Int { row[@index] - @price }
 
 // Moves the nearest of the remaining columns to position `at`. In a tie a free one is taken, since
 // that ends the search.

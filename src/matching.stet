@@ -4,7 +4,7 @@
 // edits.
 part proofs/cheapest, proofs/matching
 
-import ./assignment { Assignment, Place, are_mutual, gain, is_best }
+import ./assignment { Assignment, Gain, Place, are_mutual, gain, is_best }
 import ./order { Kind, Line, Order, max_lines }
 import ./order {
   blocks_of, copies, goods_of, has_no_orphans, is_component_at, is_same_product, same_goods,
@@ -261,26 +261,26 @@ fn cost(changes: [Change]) -> Int {
 }
 
 // A block with no partner has a cost too, so a pair is judged by what it saves.
-fn saving(block: Block, wanted: Block) -> u32 {
+fn saving(block: Block, wanted: Block) -> Gain {
   proved require can_pair(block, wanted), block.size <= max_lines, wanted.size <= max_lines
   claim result == saved(block, wanted)
   decreases (block.size, 1)
 
   proof pair_is_within(block, wanted)
-  u32(cost(removal(block)) + cost(addition(wanted)) - cost(change_to(block, wanted)))
+  cost(removal(block)) + cost(addition(wanted)) - cost(change_to(block, wanted))
 }
 
-fn savings(current: [Block], requested: [Block], rows: [Int], columns: [Int]) -> List<List<u32>> {
+fn savings(current: [Block], requested: [Block], rows: [Int], columns: [Int]) -> List<List<Gain>> {
   proved require can_all_pair(current, requested, rows, columns)
   claim result.size == rows.size and are_savings(result, current, requested, rows, columns)
   decreases (line_count(current), 2)
 
-  var gains = List<List<u32>>()
+  var gains = List<List<Gain>>()
   for at, row in rows {
     invariant gains.size == at and are_savings(gains, current, requested, rows, columns)
 
     block = current[row]
-    var row_gains = List<u32>()
+    var row_gains = List<Gain>()
     for done, column in columns {
       invariant row_gains.size == done
 

@@ -18,7 +18,7 @@ spec fn is_content(gains: Gains, columns: [Column], row: Int, column: Column) ->
 
 spec fn is_settled(gains: Gains, columns: [Column], column: Column) -> Bool {
   0 <= column.index < columns.size
-    and 0 <= column.price < 1 << 32
+    and 0 <= column.price < gain_limit
     and if column.holder is some(row) {
       is_content(gains, columns, row, column)
     } else {
@@ -48,7 +48,7 @@ spec fn is_same_market(a: [Column], b: [Column]) -> Bool {
 }
 
 spec fn is_in_range(column: Column) -> Bool {
-  0 <= column.price < 1 << 32 and -(1 << 32) < column.distance < 1 << 32
+  0 <= column.price < gain_limit and -gain_limit < column.distance < gain_limit
 }
 
 // The distance to a column if the holder of `from` moves there.

@@ -264,7 +264,7 @@ spec fn can_all_pair(current: [[Line]], requested: [[Line]], rows: [Int], column
 }
 
 spec fn are_savings(
-  gains: [List<u32>],
+  gains: [List<Gain>],
   current: [[Line]],
   requested: [[Line]],
   rows: [Int],
@@ -286,7 +286,7 @@ proof fn one_more_is_covered(
   before: Assignment,
   after: Assignment,
   best: Assignment,
-  gains: [List<u32>],
+  gains: [List<Gain>],
   rows: [Int],
   columns: [Int],
   product: Product,
