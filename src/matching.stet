@@ -2,9 +2,10 @@
 // a choice, and a greedy one could refuse a request that another would meet. So each choice is
 // solved as an assignment problem: cancel picks on the fewest lines, and then make the fewest
 // edits.
-part proofs/cheapest, proofs/matching
+part pairing, proofs/cheapest, proofs/matching
 
 import ./assignment { Assignment, Gain, Place, are_mutual, gain, is_best }
+import ./nearest
 import ./order { Kind, Line, Order, max_lines }
 import ./order {
   blocks_of, copies, goods_of, has_no_orphans, is_component_at, is_same_product, same_goods,
@@ -92,16 +93,31 @@ pub fn best_plan(current: Order, requested: Order) -> List<Change> {
   changes
 }
 
-// Current blocks keep their sequence, and a new one follows the block before it in the request.
 fn match_blocks(current: [Block], requested: [Block]) -> List<Change> {
   proved require have_heads(current), have_heads(requested), are_short(current, requested)
   claim rearranges(result, current, requested)
   claim plan_cost(result) == weight(best_score(current, requested))
   decreases (line_count(current), 4)
 
+  found = find_partners(current, requested)
+  proof none_is_cheaper(current, requested, found.rows, found.columns, requested.size)
+  proof shares_are_reached(current, requested, found.rows, found.columns)
+  follow_partners(current, requested, found)
+}
+
+// Current blocks keep their sequence, and a new one follows the block before it in the request.
+fn follow_partners(current: [Block], requested: [Block], found: Assignment) -> List<Change> {
+  proved require have_heads(current), have_heads(requested), are_short(current, requested)
+  proved require is_matching(current, requested, found.rows, found.columns)
+  claim rearranges(result, current, requested)
+  claim if are_exact(current, requested, found.rows, found.columns) {
+    plan_cost(result) == cost_by_shares(current, requested, found.rows, found.columns)
+  }
+
+  decreases (line_count(current), 3)
+
   proof blocks_are_short(current)
   proof blocks_are_short(requested)
-  found = find_partners(current, requested)
   var changes = additions_from(0, requested, found.columns)
   for at, block in current {
     invariant turns(
@@ -109,10 +125,12 @@ fn match_blocks(current: [Block], requested: [Block]) -> List<Change> {
       current[..at],
       chosen(requested, sequence(found.rows[..at], found.columns)),
     )
-    invariant plan_cost(changes)
-      == current[..at].sum(done => removal_cost(done))
-        - shares(found.rows[..at])
-        + added_cost(requested, found.columns, sequence(found.rows[..at], found.columns))
+    invariant if are_exact(current, requested, found.rows, found.columns) {
+      plan_cost(changes)
+        == current[..at].sum(done => removal_cost(done))
+          - shares(found.rows[..at])
+          + added_cost(requested, found.columns, sequence(found.rows[..at], found.columns))
+    }
 
     spec earlier = changes
     if found.rows[at].partner is some(wanted) {
@@ -137,8 +155,6 @@ fn match_blocks(current: [Block], requested: [Block]) -> List<Change> {
 
   proof each_comes_once(found.rows, found.columns)
   proof all_are_added(requested, found.columns, sequence(found.rows, found.columns))
-  proof none_is_cheaper(current, requested, found.rows, found.columns, requested.size)
-  proof shares_are_reached(current, requested, found.rows, found.columns)
   proof all_are_turned(changes, current, requested, sequence(found.rows, found.columns))
   changes
 }

@@ -1,5 +1,5 @@
 // Turns a plan that may cancel picks into the nearest one that doesn't.
-import ./order { Goods, Kind, Quantity, Sku }
+import ./order { Goods, Kind, Quantity, Sku, max_lines }
 import ./plan { Change }
 
 // The lines whose picks count together: those of one SKU among the loose items, or in one bundle.
@@ -98,6 +98,17 @@ fn has_picked_component(below: [Change]) -> Bool {
   }
 
   false
+}
+
+// One unit to come back outweighs all the records that an amendment can have.
+const return_cost = 2 * max_lines + 1
+pub const cost_limit = 1 << 54
+
+// What the nearest plan to this one costs, in units to come back and then in records.
+pub fn cost(changes: [Change]) -> Int {
+  rows = draft(changes)
+  rows.sum(row => row.to_come_back) * return_cost
+    + rows.count(row => row.quantity != row.change.held())
 }
 
 // Returns none if a line would have more units than a record can hold.
