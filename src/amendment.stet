@@ -1,8 +1,9 @@
 // The new writer. Its edits are tried on a copy of the order, and the claims say both that no
 // Amendment can skip that trial and that the matching's edits always pass it.
-part proofs/amendment
+part partial, proofs/amendment
 
 import ./matching
+import ./nearest { Return }
 import ./order { Edit, Line, Order, Quantity }
 import ./order { are_allowed, has_no_orphans, keeps_bundles, keeps_picks, picked_total, replayed }
 import ./order { blocks_of, goods_of, is_same_product, same_goods }
@@ -40,7 +41,16 @@ spec fn meets(edits: [Edit], current: [Line], requested: [Line]) -> Bool {
 // is none if the line was to be removed.
 pub data Refusal { index: Size, wanted: Quantity? }
 
-pub type Decision = accepted(Amendment) | refused(List<Refusal>)
+pub type Decision = accepted(Amendment) | partial(Partial) | refused(List<Refusal>)
+
+// The amendment whose records are to go out, if there is one.
+pub fn Decision.amendment(self) -> read Amendment? {
+  match self {
+    :accepted(amendment) => amendment
+    :partial(partial) => partial.amendment
+    :refused(_) => none
+  }
+}
 
 // True if the refusals are just the changes of this plan that would cancel picks, from the top
 // down.
@@ -83,6 +93,7 @@ pub fn decide(current: Order, requested: Order) -> Decision {
   spec best = score.best_score(blocks_of(current.lines), blocks_of(requested.lines))
   claim match result {
     :accepted(amendment) => amendment.edits.size <= best.records
+    :partial(_) => false
     :refused(refusals) => refusals.size == best.refusals > 0
   }
 

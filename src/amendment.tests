@@ -1,5 +1,5 @@
 import ./order { Action }
-import ./samples { Entries, Entry, Few, generated_order, line, lines, order_of }
+import ./samples { Entries, Entry, Few, generated_order, line, lines, order_of, returns_text }
 
 fn decision(current: Str, requested: Str) -> Decision {
   decide(order_of(current), order_of(requested))
@@ -111,6 +111,7 @@ fn expect_best(current: [Entry], requested: [Entry]) {
   best = best_score(current, requested)
   match decide(generated_order(current, true), generated_order(requested, false)) {
     :accepted(amendment) => expect best == Score { refusals: 0, records: amendment.edits.size }
+    :partial(_) => panic("only `decide_nearest` gives a partial order")
     :refused(refusals) => expect refusals.size == best.refusals
   }
 }
@@ -138,4 +139,34 @@ test "and so it does when the request is close to the order" (
   }
 
   expect_best(current, requested)
+}
+
+fn nearest_decision(current: Str, requested: Str) -> Decision {
+  decide_nearest(order_of(current), order_of(requested))
+}
+
+test "a request that would be refused gets the nearest order" {
+  expect nearest_decision("TEA:5/3 JAM:1 TV:1", "TEA:2 JAM:4") is :partial(partial)
+    and partial.amendment.final.lines == lines("TEA:3/3 JAM:4")
+    and partial.amendment.edits.size == 3
+    and returns_text(partial.returns) == "TEA:1"
+}
+
+test "the nearest order's lines aren't matched afresh, though that would save a record" {
+  expect nearest_decision("A:5/1 A:3/1", "A:4") is :partial(partial)
+    and partial.amendment.final.lines == lines("A:3/1 A:1/1")
+}
+
+test "a nearest order may have 999 lines, and is refused as ever if it has more" {
+  expect nearest_decision("TEA:5/3", "JAM:1 ".repeat(998)) is :partial(partial)
+    and partial.amendment.final.lines.size == 999
+  too_many = "JAM:1 ".repeat(999)
+  expect nearest_decision("TEA:5/3", too_many) == decision("TEA:5/3", too_many)
+}
+
+test "so is one with too many units on a line, but not for a pair that wasn't made" {
+  current = "*K:1 +M:700000/700000"
+  requested = "*K:1 +M:500000 +M:500000"
+  expect nearest_decision(current, requested) == decision(current, requested)
+  expect nearest_decision("{current} +N:1/1", "{requested} *K:1 +M:700000") is :partial(_)
 }

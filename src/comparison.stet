@@ -27,6 +27,10 @@ pub type Comparison {
       and accepted.requested == @request.requested
       and @new_writer.records.size == accepted.edits.size
       and @new_writer.final == accepted.final
+    :partial(partial) => partial.amendment.current == @request.current
+      and partial.requested == @request.requested
+      and @new_writer.records.size == partial.amendment.edits.size
+      and @new_writer.final == partial.amendment.final
     :refused(_) => @new_writer.records.is_empty() and @new_writer.final == @request.current
   }
 
@@ -52,10 +56,15 @@ spec fn was_read(request: Request, tried: Trial) -> Bool {
   }
 }
 
-pub fn Comparison.of(request: Request) -> Comparison {
+pub fn Comparison.of(request: Request, allows_partial: Bool = false) -> Comparison {
   claim if succeeds { result.request == request }
   claim if succeeds {
-    result.decision == amendment.decide(request.current, request.requested)
+    result.decision
+      == if allows_partial {
+        amendment.decide_nearest(request.current, request.requested)
+      } else {
+        amendment.decide(request.current, request.requested)
+      }
   }
 
   claim if succeeds and same_goods(request.current.lines, request.requested.lines) {
@@ -76,8 +85,8 @@ pub fn Comparison.of(request: Request) -> Comparison {
     was_read(request, result.new_writer) and was_read(request, result.old_writer)
   }
 
-  (decision, new_records) = write(request)
-  expected = if decision is :accepted(accepted) { accepted.final } else { request.current }
+  (decision, new_records) = write(request, allows_partial)
+  expected = if decision.amendment() is some(made) { made.final } else { request.current }
   new_writer = trial(request, new_records)
   if new_writer.final != expected or new_writer.canceled_picks > 0 {
     fail failure(request, "the old reader didn't do what the new writer meant")
@@ -96,13 +105,19 @@ pub fn Comparison.of(request: Request) -> Comparison {
 
 // All of the new writer's work. The old programs can't make this claim, since an exception in
 // Python is a panic here.
-fn write(request: Request) -> (Decision, List<Text>) {
+fn write(request: Request, allows_partial: Bool) -> (Decision, List<Text>) {
   claim never panics except ["deep recursion"]
 
-  decision = amendment.decide(request.current, request.requested)
-  written = match decision {
-    :accepted(accepted) => records.encode(request.id, accepted.edits)
-    :refused(_) => List<Text>()
+  decision = if allows_partial {
+    amendment.decide_nearest(request.current, request.requested)
+  } else {
+    amendment.decide(request.current, request.requested)
+  }
+
+  written = if decision.amendment() is some(made) {
+    records.encode(request.id, made.edits)
+  } else {
+    List<Text>()
   }
 
   (decision, written)

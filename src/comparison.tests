@@ -2,8 +2,9 @@
 import ./legacy { FinalOrder }
 import ./samples { Entries, generated_order, lines, order_of }
 
-fn compare(current: Str, requested: Str) -> Comparison {
-  Comparison.of(Request { id: "A1", current: order_of(current), requested: order_of(requested) })
+fn compare(current: Str, requested: Str, allows_partial: Bool = false) -> Comparison {
+  request = Request { id: "A1", current: order_of(current), requested: order_of(requested) }
+  Comparison.of(request, allows_partial)
 }
 
 test "both writers reach the requested goods, and only the new one keeps the picks" {
@@ -62,4 +63,21 @@ test "a reader that does anything else stops the amendment" {
 test "so does an old writer that gives other goods, or no answer" {
   Legacy.write.answer_next(each(:ok([]), :ok(["nonsense"]), :timed_out))
   expect compare("TEA:5/3", "TEA:4") fails ComparisonFailed { id: "A1", .. }
+}
+
+test "a partial order's records reach the nearest order, and the old writer's the requested one" {
+  both = compare("TEA:5/3", "TEA:2 JAM:1", allows_partial: true)
+  expect both.new_writer.final == order_of("TEA:3/3 JAM:1") and both.new_writer.records.size == 2
+  expect both.old_writer.final == order_of("TEA:2 JAM:1")
+}
+
+test "a reader that doesn't reach the nearest order stops a partial one" {
+  Legacy.apply.answer_next(
+    each(
+      :ok(:applied(FinalOrder { lines: lines("TEA:5/3"), canceled_picks: 0 })),
+      :ok(:applied(FinalOrder { lines: lines("TEA:2/2"), canceled_picks: 0 })),
+      :ok(:applied(FinalOrder { lines: lines("TEA:3/3"), canceled_picks: 1 })),
+    )
+  )
+  expect compare("TEA:5/3", "TEA:2", allows_partial: true) fails ComparisonFailed { id: "A1", .. }
 }

@@ -58,6 +58,16 @@ pub spec fn lines_after(plan: [Change]) -> [Line] {
   })
 }
 
+pub fn outcome(plan: [Change]) -> List<Line> {
+  claim result == lines_after(plan)
+
+  plan.filter_map(change => match change {
+    :kept(line, goods) => Line { ..line, goods }
+    :removed(_) => none
+    :added(goods) => Line { goods }
+  })
+}
+
 // The lines between the two passes of `edits_for`.
 pub spec fn lines_kept(plan: [Change]) -> [Line] {
   plan.flat_map(change => if change is :kept(line, _) { [line] } else { [] })

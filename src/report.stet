@@ -2,18 +2,20 @@
 // writers did.
 import ./amendment { Refusal }
 import ./comparison { Comparison, Trial }
+import ./nearest { Return }
 import ./order { Goods, Group, Order }
 
-type Status = amended | unchanged | refused
+type Status = amended | unchanged | partial | refused
 
 fn status(compared: Comparison) -> Status {
   match compared.decision {
     :accepted(accepted) => if accepted.edits.is_empty() { :unchanged } else { :amended }
+    :partial(_) => :partial
     :refused(_) => :refused
   }
 }
 
-pub fn text(comparisons: [Comparison]) -> Text {
+pub fn text(comparisons: [Comparison], allows_partial: Bool = false) -> Text {
   var output = ""
   for compared in comparisons {
     output.add("Order {compared.request.id}: {status(compared).name}\n")
@@ -21,7 +23,7 @@ pub fn text(comparisons: [Comparison]) -> Text {
     output.add("\n")
   }
 
-  totals = Status.all.map(counted => {
+  totals = Status.all.filter(counted => allows_partial or counted != :partial).map(counted => {
     "{comparisons.count(compared => status(compared) == counted)} {counted.name}"
   })
 
@@ -31,6 +33,7 @@ pub fn text(comparisons: [Comparison]) -> Text {
 fn details(compared: Comparison) -> List<Text> {
   var lines = match compared.decision {
     :accepted(_) => copy compared.new_writer.records
+    :partial(partial) => compared.new_writer.records + returns_text(partial.returns)
     :refused(refusals) => refusals.map(refusal => refusal_text(compared.request.current, refusal))
   }
 
@@ -38,6 +41,14 @@ fn details(compared: Comparison) -> List<Text> {
   lines.push("Old writer: {trial_text(compared.old_writer)}")
   lines.append(final_orders(compared.new_writer.final, compared.old_writer.final))
   lines
+}
+
+fn returns_text(returns: [Return]) -> List<Text> {
+  if returns.is_empty() { return ["Nothing to come back"] }
+  returns.map(back => {
+    place = if back.bundle is some(bundle) { " from bundle {bundle}" } else { "" }
+    "To come back: {back.sku} x{back.units}{place}"
+  })
 }
 
 fn refusal_text(current: Order, refusal: Refusal) -> Text {

@@ -43,3 +43,25 @@ test "a refused order shows each refused change, and how the final orders differ
 }
 
 expect text([]) == "0 orders: 0 amended, 0 unchanged, 0 refused\n"
+expect text([], allows_partial: true) == "0 orders: 0 amended, 0 unchanged, 0 partial, 0 refused\n"
+
+test "a partial order shows its records, and then what's to come back" {
+  current = order_of("TEA:5/3 *KIT:1 +MUG:2/2")
+  request = Request { id: "A1", current, requested: order_of("TEA:2 *KIT:1") }
+  expect text([Comparison.of(request, allows_partial: true)], allows_partial: true) == """
+    Order A1: partial
+      A1          0001Q001LTEA                 000003
+      To come back: TEA x1
+      To come back: MUG x2 from bundle KIT
+      New writer: 1 record, 0 picked units canceled
+      Old writer: 5 records, 5 picked units canceled
+      Final orders: different
+        Only with the new writer: KIT x1 (MUG x2)
+        Only with the new writer: TEA x3
+        Only with the old writer: KIT x1 ()
+        Only with the old writer: TEA x2
+
+    1 order: 0 amended, 0 unchanged, 1 partial, 0 refused
+
+    """
+}
