@@ -1,4 +1,4 @@
-// amend REQUESTS [--out FILE]
+// amend REQUESTS [--out FILE] [--nearest]
 //
 // Writes an amendment for each request, compares it with the old writer's, and prints a report.
 import cli
@@ -13,16 +13,17 @@ import ./report
 data Options {
   requests: cli.FileOrDash,  // a JSON file of orders and what's requested, or - for standard input
   out: cli.File?,            // save the records for the warehouse here
+  nearest: Bool,             // in place of refusing a request, get as near to it as the picks allow
 }
 
 Options is cli.Cli { requests as "REQUESTS", out as "--out FILE" }
 
-const some_refused: u8 = 1
+const some_unmet: u8 = 1
 
 type Failure = bad_input(Text) | comparison_failed(Text) | save_failed(Text) | report_lost(Text)
 
 // No record is saved until every order that was read has been through the old reader.
-claim before compare_all(requests) {
+claim before compare_all(requests, _) {
   last input.parse_requests returned parsed and requests == parsed
 }
 
@@ -79,11 +80,11 @@ fn holds(path: Path, contents: [u8]) -> Bool {
     and io.read(path) == contents
 }
 
-fn compare_all(requests: [Request]) -> List<Comparison> {
+fn compare_all(requests: [Request], allows_partial: Bool) -> List<Comparison> {
   // Every request is answered, in its turn.
   claim if succeeds { result.map(compared => compared.request) == requests }
 
-  requests.map(request => Comparison.of(request)) catch e {
+  requests.map(request => Comparison.of(request, allows_partial)) catch e {
     fail Failure.comparison_failed("order {e.id}: {e.reason}, so no records were saved")
   }
 }
@@ -109,14 +110,14 @@ fn save_records(path: Path, comparisons: [Comparison]) {
 }
 
 fn run(options: Options) -> u8 {
-  comparisons = compare_all(read_requests(options))
+  comparisons = compare_all(read_requests(options), options.nearest)
   if options.out is some(out) { save_records(out.path(), comparisons) }
-  io.write_stdout(report.text(comparisons)) catch e {
+  io.write_stdout(report.text(comparisons, options.nearest)) catch e {
     saved = if options.out is none { "" } else { "the records were saved, but " }
     fail Failure.report_lost("{saved}the report is incomplete: {e}")
   }
 
-  if comparisons.any(compared => compared.decision is :refused(_)) { some_refused } else { 0 }
+  if comparisons.any(compared => compared.decision is not :accepted(_)) { some_unmet } else { 0 }
 }
 
 fn report_error(exit_code: u8, message: Str) -> u8 {

@@ -7,6 +7,7 @@ import ./legacy { FinalOrder, Legacy }
 import ./order { Line }
 import ./records
 import ./samples { Name, SampleFile, SampleRequest, file_of, generated_order, valid_requests }
+import ./samples { entry_json }
 
 const example: [u8] = embed "../example/requests.json"
 
@@ -88,8 +89,8 @@ fn request_json(id: Str, current: [Str], requested: [Str]) -> Text {
   "\{\"order\":\"{id}\",\"current\":[{current.join(",")}],\"requested\":[{requested.join(",")}]}"
 }
 
-fn run_requests(requests: [Text]) -> CommandResult {
-  run_command("- --out records", input: "[{requests.join(",")}]")
+fn run_requests(requests: [Text], options: Str = "--out records") -> CommandResult {
+  run_command("- {options}", input: "[{requests.join(",")}]")
 }
 
 fn needs_components(id: Str, sku: Str) -> CommandResult {
@@ -311,4 +312,281 @@ test "whichever call of Python crashes, its order is named and nothing is saved"
       expect read_file("records") == "earlier\n"
     })
   }
+}
+
+// The report is as given, and the saved records are the ones in it.
+fn expect_nearest(entries: [Text], exit_code: Int, stdout: Str) {
+  ran = run_requests(entries, "--nearest --out records")
+  expect ran.stdout == stdout and ran.exit_code == exit_code and ran.stderr == ""
+  shown = stdout.lines().filter(line => line.get(14) == '0' and not line.has(':'))
+  expect read_file("records") == shown.map(line => "{line.trim()}\n").join("")
+}
+
+test "only with --nearest does a request that would be refused get records" with scenarios {
+  entries = [
+    entry_json("A1", "TEA:5/3 JAM:1 TV:1", "TEA:2 JAM:4"),
+    entry_json("A2", "JAM:2/1", "JAM:1 TEA:1"),
+    entry_json("A3", "JAM:2/2", "JAM:2"),
+  ]
+  with_tool(() => {
+    expect_nearest(entries, 1, """
+      Order A1: partial
+        A1          0001D003LTV                  000001
+        A1          0002Q001LTEA                 000003
+        A1          0003Q002LJAM                 000004
+        To come back: TEA x1
+        New writer: 3 records, 0 picked units canceled
+        Old writer: 5 records, 3 picked units canceled
+        Final orders: different
+          Only with the new writer: TEA x3
+          Only with the old writer: TEA x2
+
+      Order A2: amended
+        A2          0001Q001LJAM                 000001
+        A2          0002I002LTEA                 000001
+        New writer: 2 records, 0 picked units canceled
+        Old writer: 3 records, 1 picked unit canceled
+        Final orders: the same items and quantities
+
+      Order A3: unchanged
+        New writer: 0 records, 0 picked units canceled
+        Old writer: 2 records, 2 picked units canceled
+        Final orders: the same items and quantities
+
+      3 orders: 1 amended, 1 unchanged, 1 partial, 0 refused
+
+      """)
+
+    ran = run_requests(entries, "")
+    expect ran.exit_code == 1 and ran.stdout == """
+      Order A1: refused
+        Line 1, TEA: can't be lowered to 2, with 3 of 5 picked
+        New writer: 0 records, 0 picked units canceled
+        Old writer: 5 records, 3 picked units canceled
+        Final orders: different
+          Only with the new writer: JAM x1
+          Only with the new writer: TEA x5
+          Only with the new writer: TV x1
+          Only with the old writer: JAM x4
+          Only with the old writer: TEA x2
+
+      Order A2: amended
+        A2          0001Q001LJAM                 000001
+        A2          0002I002LTEA                 000001
+        New writer: 2 records, 0 picked units canceled
+        Old writer: 3 records, 1 picked unit canceled
+        Final orders: the same items and quantities
+
+      Order A3: unchanged
+        New writer: 0 records, 0 picked units canceled
+        Old writer: 2 records, 2 picked units canceled
+        Final orders: the same items and quantities
+
+      3 orders: 1 amended, 1 unchanged, 1 refused
+
+      """
+  })
+}
+
+test "with --nearest, accepted requests are as ever, and the totals count 0 partial"
+    with scenarios {
+  entries = [entry_json("A2", "JAM:2/1", "JAM:1 TEA:1"), entry_json("A3", "JAM:2/2", "JAM:2")]
+  with_tool(() => {
+    expect_nearest(entries, 0, """
+      Order A2: amended
+        A2          0001Q001LJAM                 000001
+        A2          0002I002LTEA                 000001
+        New writer: 2 records, 0 picked units canceled
+        Old writer: 3 records, 1 picked unit canceled
+        Final orders: the same items and quantities
+
+      Order A3: unchanged
+        New writer: 0 records, 0 picked units canceled
+        Old writer: 2 records, 2 picked units canceled
+        Final orders: the same items and quantities
+
+      2 orders: 1 amended, 1 unchanged, 0 partial, 0 refused
+
+      """)
+  })
+}
+
+test "a canceled order keeps only what's picked" with scenarios {
+  entries = [entry_json("C1", "*KIT:3 +PEN:2/2 +TEA:6 +MUG:3/1 *BOX:1 +CUP:1 JAM:2/2", "")]
+  with_tool(() => {
+    expect_nearest(entries, 1, """
+      Order C1: partial
+        C1          0001D006CCUP                 000001
+        C1          0002D005BBOX                 000001
+        C1          0003D003CTEA                 000006
+        C1          0004Q003CMUG                 000001
+        To come back: PEN x2 from bundle KIT
+        To come back: MUG x1 from bundle KIT
+        To come back: JAM x2
+        New writer: 4 records, 0 picked units canceled
+        Old writer: 7 records, 5 picked units canceled
+        Final orders: different
+          Only with the new writer: JAM x2
+          Only with the new writer: KIT x3 (MUG x1, PEN x2)
+
+      1 order: 0 amended, 0 unchanged, 1 partial, 0 refused
+
+      """)
+  })
+}
+
+test "lines that can't be merged or split stay, and hold the requested total" with scenarios {
+  entries = [
+    entry_json("M1", "TEA:2/1 TEA:3/1", "TEA:5"),
+    entry_json("M2", "TEA:4/1 TEA:3/2 TEA:2", "TEA:4"),
+    entry_json("M3", "TEA:5/4 TEA:1 JAM:2/1", "TEA:3 TEA:3 TEA:2 JAM:2 JAM:6"),
+  ]
+  with_tool(() => {
+    expect_nearest(entries, 1, """
+      Order M1: partial
+        Nothing to come back
+        New writer: 0 records, 0 picked units canceled
+        Old writer: 3 records, 2 picked units canceled
+        Final orders: different
+          Only with the new writer: TEA x2
+          Only with the new writer: TEA x3
+          Only with the old writer: TEA x5
+
+      Order M2: partial
+        M2          0001D003LTEA                 000002
+        M2          0002Q001LTEA                 000002
+        M2          0003Q002LTEA                 000002
+        Nothing to come back
+        New writer: 3 records, 0 picked units canceled
+        Old writer: 4 records, 3 picked units canceled
+        Final orders: different
+          Only with the new writer: TEA x2
+          Only with the new writer: TEA x2
+          Only with the old writer: TEA x4
+
+      Order M3: partial
+        M3          0001Q002LTEA                 000003
+        M3          0002I004LJAM                 000006
+        Nothing to come back
+        New writer: 2 records, 0 picked units canceled
+        Old writer: 8 records, 5 picked units canceled
+        Final orders: different
+          Only with the new writer: TEA x5
+          Only with the old writer: TEA x2
+          Only with the old writer: TEA x3
+
+      3 orders: 0 amended, 0 unchanged, 3 partial, 0 refused
+
+      """)
+  })
+}
+
+test "bundles are paired for the fewest units to come back" with scenarios {
+  entries = [
+    entry_json(
+      "P1",
+      "*KIT:1 +MUG:6/6 +TEA:1 *KIT:1 +MUG:4/1 +TEA:1",
+      "*KIT:2 +MUG:4 +TEA:1 +PEN:2",
+    ),
+    entry_json("P2", "*KIT:1 +MUG:2/2 *KIT:1 +PEN:1", "*KIT:1 +PEN:1"),
+  ]
+  with_tool(() => {
+    expect_nearest(entries, 1, """
+      Order P1: partial
+        P1          0001D006CTEA                 000001
+        P1          0002Q001BKIT                 000002
+        P1          0003I004CPEN                 000002
+        P1          0004Q006CMUG                 000001
+        To come back: MUG x2 from bundle KIT
+        To come back: MUG x1 from bundle KIT
+        New writer: 4 records, 0 picked units canceled
+        Old writer: 10 records, 7 picked units canceled
+        Final orders: different
+          Only with the new writer: KIT x1 (MUG x1)
+          Only with the new writer: KIT x2 (MUG x6, PEN x2, TEA x1)
+          Only with the old writer: KIT x2 (MUG x4, PEN x2, TEA x1)
+
+      Order P2: partial
+        To come back: MUG x2 from bundle KIT
+        New writer: 0 records, 0 picked units canceled
+        Old writer: 6 records, 2 picked units canceled
+        Final orders: different
+          Only with the new writer: KIT x1 (MUG x2)
+
+      2 orders: 0 amended, 0 unchanged, 2 partial, 0 refused
+
+      """)
+  })
+}
+
+test "picks don't count outside their bundle, and an order with no records is still partial"
+    with scenarios {
+  entries = [
+    entry_json("W1", "*KIT:1 +MUG:2/2 +TEA:4", "*KIT:1 +TEA:4 MUG:2"),
+    entry_json("W2", "TEA:3/3 JAM:4", "TEA:2 JAM:4"),
+  ]
+  with_tool(() => {
+    expect_nearest(entries, 1, """
+      Order W1: partial
+        W1          0001I004LMUG                 000002
+        To come back: MUG x2 from bundle KIT
+        New writer: 1 record, 0 picked units canceled
+        Old writer: 6 records, 2 picked units canceled
+        Final orders: different
+          Only with the new writer: KIT x1 (MUG x2, TEA x4)
+          Only with the old writer: KIT x1 (TEA x4)
+
+      Order W2: partial
+        To come back: TEA x1
+        New writer: 0 records, 0 picked units canceled
+        Old writer: 4 records, 3 picked units canceled
+        Final orders: different
+          Only with the new writer: TEA x3
+          Only with the old writer: TEA x2
+
+      2 orders: 0 amended, 0 unchanged, 2 partial, 0 refused
+
+      """)
+  })
+}
+
+test "a nearest order that a record can't hold is refused" with scenarios {
+  entries = [
+    entry_json("L1", "PIN:700000/700000", "PIN:600000 PIN:399999"),
+    entry_json("L2", "PIN:700000/700000 JAM:1", "PIN:500000 PIN:500000"),
+  ]
+  with_tool(() => {
+    expect_nearest(entries, 1, """
+      Order L1: partial
+        L1          0001Q001LPIN                 999999
+        Nothing to come back
+        New writer: 1 record, 0 picked units canceled
+        Old writer: 3 records, 700,000 picked units canceled
+        Final orders: different
+          Only with the new writer: PIN x999999
+          Only with the old writer: PIN x399999
+          Only with the old writer: PIN x600000
+
+      Order L2: refused
+        Line 1, PIN: can't be lowered to 500000, with 700000 of 700000 picked
+        New writer: 0 records, 0 picked units canceled
+        Old writer: 4 records, 700,000 picked units canceled
+        Final orders: different
+          Only with the new writer: JAM x1
+          Only with the new writer: PIN x700000
+          Only with the old writer: PIN x500000
+          Only with the old writer: PIN x500000
+
+      2 orders: 0 amended, 0 unchanged, 1 partial, 1 refused
+
+      """)
+  })
+}
+
+test "with --nearest, wrong input is still wrong" with scenarios {
+  with_tool(() => {
+    expect run_requests([entry_json("K1", "*KIT:1 +MUG:1/1", "KIT:1")], "--nearest --out records")
+      == needs_components("K1", "KIT")
+    expect read_file("records") == "earlier\n"
+  })
 }

@@ -23,6 +23,38 @@ pub fn lines(words: Str) -> List<Line> { words.words().map(word => line(word)) }
 
 pub fn order_of(words: Str) -> Order { Order.of(lines(words)) }
 
+// An entry in the file of requests, from lines that are written as above.
+pub fn entry_json(id: Str, current: Str, requested: Str) -> Text {
+  "\{\"order\":\"{id}\",\"current\":{lines_json(lines(current), true)},"
+    + "\"requested\":{lines_json(lines(requested), false)}}"
+}
+
+fn lines_json(all: [Line], is_current: Bool) -> Text {
+  objects = blocks(all).map(block => {
+    if block[0].goods.kind == :item { return "\{{line_fields(block[0], is_current)}}" }
+    inner = block[1..].map(component => "\{{line_fields(component, is_current)}}")
+    "\{{line_fields(block[0], false)},\"components\":[{inner.join(",")}]}"
+  })
+
+  "[{objects.join(",")}]"
+}
+
+fn line_fields(line: Line, has_picks: Bool) -> Text {
+  picked = if has_picks { ",\"picked\":{line.picked}" } else { "" }
+  "\"sku\":\"{line.goods.sku}\",\"quantity\":{line.goods.quantity}{picked}"
+}
+
+// Each loose item, and each bundle with its components.
+pub fn blocks(all: [Line]) -> List<List<Line>> {
+  var found = List<List<Line>>()
+  for line in all {
+    if line.goods.kind != :component { found.push([]) }
+    found[found.size - 1].push(line)
+  }
+
+  found
+}
+
 // Writes a plan as in "TEA:5>3 -JAM:1 +OAT:2".
 pub fn plan_text(changes: [Change]) -> Text {
   words = changes.map(change => match change {
