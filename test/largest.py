@@ -4,10 +4,11 @@
 import json
 import os
 import random
+import re
 import subprocess
 import sys
 import time
-from collections import defaultdict
+from collections import Counter, defaultdict
 from pathlib import Path
 
 sys.dont_write_bytecode = True
@@ -53,19 +54,57 @@ def goods(lines):
     return sorted((head, sorted(components)) for head, components in groups)
 
 
-def check(name, orders):
+def run(name, orders, *options, exit_code=0):
+    """Returns the report, and the lines that the saved records leave in each order."""
     requests = [{"order": f"{n:012}", "current": c, "requested": r} for n, (c, r) in enumerate(orders)]
     Path("requests.json").write_text(json.dumps(requests))
     start = time.monotonic()
-    subprocess.run([os.environ["PROGRAM"], "requests.json", "--out", "records"], check=True, stdout=subprocess.DEVNULL)
+    ran = subprocess.run([os.environ["PROGRAM"], "requests.json", "--out", "records", *options], stdout=subprocess.PIPE, text=True)
     print(f"{name}: {time.monotonic() - start:.1f} s")
+    assert ran.returncode == exit_code, name
 
     saved = defaultdict(list)
     for record in Path("records").read_text().splitlines():
         saved[record[:12]].append(record)
-    for request in requests:
-        final, canceled = apply_amendment(request["order"], flatten(request["current"]), saved[request["order"]])
-        assert canceled == 0 and goods(final) == goods(flatten(request["requested"])), name
+    applied = [apply_amendment(request["order"], flatten(request["current"]), saved[request["order"]]) for request in requests]
+    assert all(canceled == 0 for _, canceled in applied), name
+    return ran.stdout, [final for final, _ in applied]
+
+
+def check(name, orders):
+    _, finals = run(name, orders)
+    for (_, requested), final in zip(orders, finals):
+        assert goods(final) == goods(flatten(requested)), name
+
+
+def nested(lines):
+    entries = []
+    for line in lines:
+        entry = {"sku": line.sku, "quantity": line.quantity}
+        entry.update({"components": []} if line.kind == "B" else {"picked": line.picked})
+        (entries[-1]["components"] if line.kind == "C" else entries).append(entry)
+    return entries
+
+
+def units(lines):
+    counted = Counter()
+    for line in lines:
+        if line.kind != "B":
+            counted[line.kind, line.sku] += line.quantity
+    return counted
+
+
+def check_nearest(name, orders):
+    report, finals = run(f"nearest, {name}", orders, "--nearest", exit_code=1)
+    for (_, requested), final, part in zip(orders, finals, report.split("\n\n")):
+        assert part.splitlines()[0].endswith(": partial"), name
+        expected = units(flatten(requested))
+        for sku, count, bundled in re.findall(r"To come back: (\S+) x(\d+)( from)?", part):
+            expected["C" if bundled else "L", sku] += int(count)
+        assert units(final) == expected, name
+
+    run("  and again", [(nested(final), requested) for (_, requested), final in zip(orders, finals)], "--nearest", exit_code=1)
+    assert Path("records").read_text() == "", name
 
 
 # Matching is hardest when every line has the same SKU.
@@ -81,3 +120,31 @@ check("999 lines, each lowered to its picks", [(stairs, [{"sku": "TEA", "quantit
 unpicked = [{"sku": f"OLD{n:017}", "quantity": 999_999, "picked": 0} for n in range(999)]
 check("999 lines replaced", [(unpicked, [{"sku": f"NEW{n:017}", "quantity": 999_999} for n in range(999)])])
 check("5,000 orders", [shuffled([item("TEA"), item("JAM"), bundle(3)]) for _ in range(5000)])
+
+
+def halved(entries):
+    """Returns the request with half of each line's units, so that it runs into the picks."""
+    return [
+        {**entry, "components": halved(entry["components"])} if "components" in entry else {**entry, "quantity": entry["quantity"] // 2 + 1}
+        for entry in entries
+    ]
+
+
+def short(pairs):
+    current, requested = shuffled(pairs)
+    return current, halved(requested)
+
+
+check_nearest("999 lines of one SKU", [short([item("TEA") for _ in range(999)])])
+check_nearest("one bundle of 998", [short([bundle(998)])])
+check_nearest("499 bundles of 1", [short([bundle(1) for _ in range(499)])])
+check_nearest("27 bundles of 36", [short([bundle(36) for _ in range(27)])])
+
+# These have the most pairs of bundles to weigh, and the most SKUs to weigh in each.
+empty = [{"sku": "KIT", "quantity": n, "components": []} for n in range(1, 999)]
+full = [{"sku": f"PART{n:016}", "quantity": 999_999, "picked": 999_999} for n in range(500)]
+check_nearest("998 bundles", [([{"sku": "KIT", "quantity": 1, "components": full[:1]}] + empty[1:], empty)])
+check_nearest("a bundle of 500 SKUs among 499", [([{"sku": "KIT", "quantity": 1, "components": full}], empty[:499])])
+
+taken = {"sku": "OAT", "quantity": 2, "picked": 2}, {"sku": "OAT", "quantity": 1}
+check_nearest("2,000 orders", [shuffled([taken, item("JAM"), bundle(3)]) for _ in range(2000)])
