@@ -10,6 +10,7 @@ import ./order { Kind, Line, Order, max_lines }
 import ./order {
   blocks_of, copies, goods_of, has_no_orphans, is_component_at, is_same_product, same_goods,
 }
+import ./plan { is_nested, is_under }
 import ./plan { Change, is_well_formed, leads_to, lines_after, lines_before, lines_kept, score_of }
 import ./score {
   Score, best_among, best_score, can_pair, line_count, pair_score, picked_lines, singly,
@@ -27,7 +28,7 @@ fn components(block: Block) -> List<Block> {
 
 fn removal(block: Block) -> List<Change> {
   claim turns(result, [block], [])
-  claim plan_cost(result) == removal_cost(block)
+  claim plan_cost(result) == removal_cost(block) and result.size == block.size
 
   changes = block.map(line => Change.removed(line))
   proof removal_turns(changes, block)

@@ -1,6 +1,8 @@
 // Turns a plan that may cancel picks into the nearest one that doesn't.
-import ./order { Goods, Kind, Quantity, Sku, max_lines }
-import ./plan { Change }
+part proofs/nearest
+
+import ./order { Goods, Kind, Line, Quantity, Sku, has_no_orphans, is_same_product, max_lines }
+import ./plan { Change, is_nested, is_under, is_well_formed, lines_after, lines_before, lines_kept }
 
 // The lines whose picks count together: those of one SKU among the loose items, or in one bundle.
 // `bundle` is the position in the plan of that bundle's own change.
@@ -31,34 +33,71 @@ fn Tally.plus(self, change: Change) -> Tally {
 
 // The plan has to spare a pile's picks wherever some matching of its lines would.
 pub fn draft(changes: [Change]) -> List<Row> {
+  proved require changes.size <= 2 * max_lines
+  claim changes_in(result) == changes
+  claim every row in result { 0 <= row.to_come_back <= 2 * max_lines * 999_999 }
+  claim if is_sound(changes) { are_safe(result) }
+  claim never panics
+
   piles = piles_of(changes)
   var totals = Map<Pile, Tally>(), above = List<Tally>()
   for at, change in changes {
+    invariant above.size == at
+    invariant every i in 0..at {
+      totals.has(piles[i]) and has_sums(above[i], sums(changes, piles, piles[i], i))
+    }
+
+    invariant every pile: Pile {
+      has_sums(totals.get(pile) else Tally {}, sums(changes, piles, pile, at))
+    }
+
     edit total = totals.get_or_insert(piles[at], Tally {})
     above.push(total)
     total = total.plus(change)
   }
 
-  List.filled_by(changes.size, at => {
-    change = changes[at]
+  var rows = List<Row>()
+  for at, change in changes {
+    invariant rows.size == at and every i, row in rows { is_row_of(row, changes, piles, i) }
+
     total = totals.get(piles[at]) else panic("every pile has a total")
-    is_first = change is not :added(_) and above[at].lines == 0
-    Row {
-      change,
-      pile: piles[at],
-      quantity: if change.goods().kind == :bundle {
-        bundle_quantity(change, changes[at + 1..])
-      } else {
-        line_quantity(change, above[at], total)
-      },
-      to_come_back: if is_first { max(total.picked - total.wanted, 0) } else { 0 },
+    prove has_sums(total, sums(changes, piles, piles[at], changes.size))
+    quantity = if piles[at].kind == :bundle {
+      bundle_quantity(changes, at)
+    } else {
+      line_quantity(change, above[at], total)
     }
-  })
+
+    is_first = change is not :added(_) and above[at].lines == 0
+    to_come_back = if is_first { max(total.picked - total.wanted, 0) } else { 0 }
+    row = Row { change, pile: piles[at], quantity, to_come_back }
+    prove is_row_of(row, changes, piles, at)
+    rows.push(row)
+  }
+
+  prove every at in 0..rows.size {
+    if is_sound(changes) { is_safe_row(rows, at) }
+  } by {
+    row_is_safe(rows, changes, piles, at)
+  }
+
+  rows
 }
 
 fn piles_of(changes: [Change]) -> List<Pile> {
+  claim are_piles_of(result, changes)
+
   var piles = List<Pile>(), bundle: Int? = none
   for at, change in changes {
+    invariant piles.size == at and bundle == if at > 0 { piles[at - 1].bundle } else { none }
+    invariant if is_nested(changes) and at > 0 {
+      any head in 0..at {
+        (head == at - 1 or is_under(changes, at - 1, head))
+          and changes[head].goods().kind != :component
+          and bundle == if changes[head].goods().kind == :bundle { head } else { none }
+      }
+    }
+
     goods = change.goods()
     if goods.kind != :component {
       bundle = if goods.kind == :bundle { at } else { none }
@@ -82,19 +121,21 @@ fn line_quantity(change: Change, above: Tally, total: Tally) -> Int {
 }
 
 // A bundle that isn't wanted stays as long as anything in it is picked.
-fn bundle_quantity(change: Change, below: [Change]) -> Int {
-  if change.cancels_picks() { return change.held() }
-  if change is :removed(_) and has_picked_component(below) {
-    change.held()
-  } else {
-    change.wanted()
-  }
+fn bundle_quantity(changes: [Change], at: Int) -> Int {
+  proved require 0 <= at < changes.size, changes[at].goods().kind == :bundle
+
+  change = changes[at]
+  stays = change is :removed(_) and has_picked_component(changes, at)
+  if change.cancels_picks() or stays { change.held() } else { change.wanted() }
 }
 
-fn has_picked_component(below: [Change]) -> Bool {
-  for change in below {
-    if change.goods().kind != :component { break }
-    if change.picked() > 0 { return true }
+fn has_picked_component(changes: [Change], head: Int) -> Bool {
+  proved require 0 <= head < changes.size, changes[head].goods().kind == :bundle
+  claim result == holds_picks(changes, head)
+
+  for at in head + 1..changes.size {
+    if changes[at].goods().kind != :component { break }
+    if changes[at].picked() > 0 { return true }
   }
 
   false
@@ -106,6 +147,9 @@ pub const cost_limit = 1 << 54
 
 // What the nearest plan to this one costs, in units to come back and then in records.
 pub fn cost(changes: [Change]) -> Int {
+  proved require changes.size <= 2 * max_lines
+  claim 0 <= result < cost_limit
+
   rows = draft(changes)
   rows.sum(row => row.to_come_back) * return_cost
     + rows.count(row => row.quantity != row.change.held())
@@ -113,8 +157,17 @@ pub fn cost(changes: [Change]) -> Int {
 
 // Returns none if a line would have more units than a record can hold.
 pub fn plan_of(rows: [Row]) -> List<Change>? {
+  proved require are_safe(rows)
+  claim (result is none) == rows.any(row => row.quantity > 999_999)
+  claim if result is some(changes) { is_plan_of(changes, rows, rows.size) }
+
   var changes = List<Change>()
-  for row in rows {
+  for at, row in rows {
+    invariant is_plan_of(changes, rows, at)
+    invariant every i in 0..at { rows[i].quantity <= 999_999 }
+
+    spec before = changes
+    prove is_safe_row(rows, at)
     match row.change {
       :kept(line, _) | :removed(line) => if row.quantity == 0 {
         changes.push(:removed(line))
@@ -123,6 +176,8 @@ pub fn plan_of(rows: [Row]) -> List<Change>? {
       }
       :added(goods) => if row.quantity > 0 { changes.push(:added(goods)) }
     }
+
+    proof one_more_row(before, changes, rows, at)
   }
 
   changes
@@ -132,6 +187,9 @@ pub fn plan_of(rows: [Row]) -> List<Change>? {
 pub data Return { sku: Sku, bundle: Sku?, units: Int }
 
 pub fn returns_of(rows: [Row]) -> List<Return> {
+  proved require are_safe(rows)
+  claim never panics
+
   rows.filter(row => row.to_come_back > 0).map(row => Return {
     sku: row.pile.sku,
     bundle: row.pile.bundle.map(at => rows[at].pile.sku),

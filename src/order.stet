@@ -38,6 +38,10 @@ pub type InvalidOrder = too_long | overpicked(index: Size) | orphan(index: Size)
 
 pub fn Order.of(lines: [Line]) -> Order {
   claim if succeeds { result.lines == lines }
+  claim succeeds
+    == (lines.size <= max_lines
+      and has_no_orphans(lines)
+      and every line in lines { line.picked <= line.goods.quantity })
 
   if lines.size > max_lines { fail InvalidOrder.too_long }
   for at, line in lines {

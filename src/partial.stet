@@ -7,8 +7,22 @@ pub type Partial {
   pub readonly requested: Order,
   pub readonly returns: List<Return>,
 }
+  // The edits fit the records' fields.
+  claim @amendment.edits.size <= 2 * order.max_lines
+    and every step in @amendment.edits { step.index < order.max_lines }
 
 pub fn decide_nearest(current: Order, requested: Order) -> Decision {
+  // Only a request that would be refused is decided any differently.
+  claim match result {
+    :partial(partial) => decide(current, requested) is :refused(_)
+      and partial.amendment.current == current
+      and partial.requested == requested
+    else => result == decide(current, requested)
+  }
+
+  claim never panics except ["deep recursion"]
+  claim terminates
+
   decision = decide(current, requested)
   if decision is :refused(_) and Partial.of(current, requested) is some(partial) {
     return :partial(partial)
@@ -19,14 +33,25 @@ pub fn decide_nearest(current: Order, requested: Order) -> Decision {
 
 // Returns none if the nearest order would have too many lines, or too many units on one.
 fn Partial.of(current: Order, requested: Order) -> Partial? {
-  rows = nearest.draft(matching.plan_for_nearest(current, requested))
-  changes = try nearest.plan_of(rows)
-  goal = Order.of(plan.outcome(changes)) catch e {
-    if e is :too_long { return none }
-    panic("the nearest order is invalid")
+  claim if result is some(partial) {
+    partial.amendment.current == current and partial.requested == requested
   }
 
-  amendment = Amendment.checked(current, goal, plan.edits_for(changes))
-    else panic("the nearest plan is wrong")
+  claim never panics except ["deep recursion"]
+
+  as_requested = matching.plan_for_nearest(current, requested)
+  proof plan.picks_are_held(as_requested)
+  rows = nearest.draft(as_requested)
+  changes = try nearest.plan_of(rows)
+  lines = plan.outcome(changes)
+  if lines.size > order.max_lines { return none }
+
+  prove lines_before(changes) == current.lines and is_safe(changes)
+  proof plan.picks_are_spared(changes)
+  goal = Order.of(lines) catch _ { panic("the nearest order is invalid") }
+  edits = plan.edits_for(changes)
+  proof plan.plan_is_short(changes)
+  proof positions_fit(current.lines, edits)
+  amendment = Amendment.checked(current, goal, edits) else panic("the nearest plan is wrong")
   Partial { amendment, requested, returns: nearest.returns_of(rows) }
 }

@@ -87,6 +87,26 @@ pub spec fn is_well_formed(plan: [Change]) -> Bool {
   }
 }
 
+// True if the change at `head` is the nearest one above a component's that isn't a component's too.
+pub spec fn is_under(plan: [Change], at: Int, head: Int) -> Bool {
+  0 <= head < at < plan.size
+    and plan[head].goods().kind != :component
+    and every between in head + 1..at + 1 { plan[between].goods().kind == :component }
+}
+
+// True if each component's change is under its bundle's, and comes or goes if the bundle does.
+pub spec fn is_nested(plan: [Change]) -> Bool {
+  (plan.size == 0 or plan[0].goods().kind != :component) and every at in 0..plan.size {
+    every head in 0..at {
+      if is_under(plan, at, head) {
+        plan[head].goods().kind == :bundle
+          and (plan[head] is not :added(_) or plan[at] is :added(_))
+          and (plan[head] is not :removed(_) or plan[at] is :removed(_))
+      }
+    }
+  }
+}
+
 // True if the plan starts from the current lines and ends with the requested goods. It may cancel
 // picks on the way.
 pub spec fn leads_to(plan: [Change], current: [Line], requested: [Line]) -> Bool {

@@ -31,6 +31,7 @@ spec fn converts(changes: [Change], from: [Line], to: [Line]) -> Bool {
 
 spec fn stands_alone(changes: [Change]) -> Bool {
   is_well_formed(changes)
+    and is_nested(changes)
     and not is_component_at(lines_kept(changes), 0)
     and has_no_orphans(lines_after(changes))
 }
@@ -393,8 +394,6 @@ proof fn one_more_product(
 ) {
   require is_matching(current, requested, before.rows, before.columns)
   require lists_product(rows, current, product), lists_product(columns, requested, product)
-  require is_untouched(current, before.rows, product),
-    is_untouched(requested, before.columns, product)
   require are_mutual(best.rows, best.columns), are_mutual(best.columns, best.rows)
   require are_copied(best.rows, rows, columns, before.rows, after.rows, rows.size)
   require are_copied(best.columns, columns, rows, before.columns, after.columns, columns.size)

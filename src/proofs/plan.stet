@@ -45,3 +45,17 @@ pub proof fn plan_is_short(changes: [Change]) {
 
   if changes.size > 0 { plan_is_short(changes[..changes.size - 1]) }
 }
+
+pub proof fn picks_are_held(changes: [Change]) {
+  require every line in lines_before(changes) { line.picked <= line.goods.quantity }
+  claim every change in changes { change.picked() <= change.held() }
+
+  if changes.size > 0 { picks_are_held(changes[..changes.size - 1]) }
+}
+
+pub proof fn picks_are_spared(changes: [Change]) {
+  require every change in changes { not change.cancels_picks() }
+  claim every line in lines_after(changes) { line.picked <= line.goods.quantity }
+
+  if changes.size > 0 { picks_are_spared(changes[..changes.size - 1]) }
+}
