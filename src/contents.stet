@@ -48,8 +48,17 @@ pub spec fn loosens_a_bundle(before: [Line], after: [Line]) -> Bool {
   }
 }
 
-spec fn lines_of(lines: [Line], sku: Str, kind: Kind) -> Int {
+pub spec fn lines_of(lines: [Line], sku: Str, kind: Kind) -> Int {
   goods_of(lines).count(goods => goods.sku == sku and goods.kind == kind)
+}
+
+pub spec fn units_of(lines: [Line], sku: Str, kind: Kind) -> Int {
+  goods_of(lines)
+    .sum(goods => if goods.sku == sku and goods.kind == kind { goods.quantity } else { 0 })
+}
+
+pub spec fn picks_of(lines: [Line], sku: Str, kind: Kind) -> Int {
+  lines.sum(line => if line.goods.sku == sku and line.goods.kind == kind { line.picked } else { 0 })
 }
 
 // Returns the SKU of the first loose item in `requested` that would take the place of a bundle.

@@ -1,7 +1,8 @@
 // Turns a plan that may cancel picks into the nearest one that doesn't.
-part proofs/nearest
+part proofs/nearest, proofs/piles
 
 import ./order { Goods, Kind, Line, Quantity, Sku, has_no_orphans, is_same_product, max_lines }
+import ./order { lines_of, picks_of, units_of }
 import ./plan { Change, is_nested, is_under, is_well_formed, lines_after, lines_before, lines_kept }
 
 // The lines whose picks count together: those of one SKU among the loose items, or in one bundle.
@@ -31,12 +32,31 @@ fn Tally.plus(self, change: Change) -> Tally {
   }
 }
 
+// The pile ends up with its requested units or its picked ones, whichever are more, and those that
+// weren't requested are to come back. It only gets new lines if it's had as requested. A bundle's
+// own line has no less than was requested.
+spec fn is_nearest(rows: [Row], pile: Pile) -> Bool {
+  own = rows.filter(row => row.pile == pile)
+  if pile.kind == :bundle { return own.all(row => row.quantity >= row.change.wanted()) }
+
+  wanted = own.sum(row => row.change.wanted())
+  units = own.sum(row => row.quantity)
+  units == max(wanted, own.sum(row => row.change.picked()))
+    and own.sum(row => row.to_come_back) == units - wanted
+    and (own.all(row => row.quantity == row.change.wanted())
+      or own.all(row => row.change is not :added(_) or row.quantity == 0))
+}
+
 // The plan has to spare a pile's picks wherever some matching of its lines would.
 pub fn draft(changes: [Change]) -> List<Row> {
   proved require changes.size <= 2 * max_lines
   claim changes_in(result) == changes
   claim every row in result { 0 <= row.to_come_back <= 2 * max_lines * 999_999 }
   claim if is_sound(changes) { are_safe(result) }
+  claim if is_sound(changes) {
+    every pile: Pile { is_nearest(result, pile) }
+  }
+
   claim never panics
 
   piles = piles_of(changes)
@@ -62,14 +82,12 @@ pub fn draft(changes: [Change]) -> List<Row> {
 
     total = totals.get(piles[at]) else panic("every pile has a total")
     prove has_sums(total, sums(changes, piles, piles[at], changes.size))
-    quantity = if piles[at].kind == :bundle {
-      bundle_quantity(changes, at)
+    (quantity, to_come_back) = if piles[at].kind == :bundle {
+      (bundle_quantity(changes, at), 0)
     } else {
-      line_quantity(change, above[at], total)
+      (line_quantity(change, above[at], total), units_to_list(change, above[at], total))
     }
 
-    is_first = change is not :added(_) and above[at].lines == 0
-    to_come_back = if is_first { max(total.picked - total.wanted, 0) } else { 0 }
     row = Row { change, pile: piles[at], quantity, to_come_back }
     prove is_row_of(row, changes, piles, at)
     rows.push(row)
@@ -79,6 +97,12 @@ pub fn draft(changes: [Change]) -> List<Row> {
     if is_sound(changes) { is_safe_row(rows, at) }
   } by {
     row_is_safe(rows, changes, piles, at)
+  }
+
+  prove every pile: Pile {
+    if is_sound(changes) { is_nearest(rows, pile) }
+  } by {
+    pile_is_nearest(rows, changes, piles, pile)
   }
 
   rows
@@ -118,6 +142,11 @@ fn line_quantity(change: Change, above: Tally, total: Tally) -> Int {
   left = max(total.wanted - total.picked - above.unpicked, 0)
   is_last = above.lines + 1 == total.lines
   if is_last { change.picked() + left } else { min(change.picked() + left, change.held()) }
+}
+
+fn units_to_list(change: Change, above: Tally, total: Tally) -> Int {
+  is_first = change is not :added(_) and above.lines == 0
+  if is_first { max(total.picked - total.wanted, 0) } else { 0 }
 }
 
 // A bundle that isn't wanted stays as long as anything in it is picked.
@@ -186,13 +215,29 @@ pub fn plan_of(rows: [Row]) -> List<Change>? {
 // Picked units that weren't requested. `bundle` is none for a loose item.
 pub data Return { sku: Sku, bundle: Sku?, units: Int }
 
+pub spec fn units_back(listed: [Return], sku: Str, kind: Kind) -> Int {
+  listed.sum(back => if back.sku == sku and (back.bundle is none) == (kind == :item) {
+    back.units
+  } else {
+    0
+  })
+}
+
 pub fn returns_of(rows: [Row]) -> List<Return> {
   proved require are_safe(rows)
+  claim every sku: Text { lists_returns(result, rows, sku) }
   claim never panics
 
-  rows.filter(row => row.to_come_back > 0).map(row => Return {
-    sku: row.pile.sku,
-    bundle: row.pile.bundle.map(at => rows[at].pile.sku),
-    units: row.to_come_back,
-  })
+  var listed = List<Return>()
+  for at, row in rows {
+    invariant every sku: Text { lists_returns(listed, rows[..at], sku) }
+
+    prove is_safe_row(rows, at)
+    if row.to_come_back > 0 {
+      bundle = row.pile.bundle.map(head => rows[head].pile.sku)
+      listed.push(Return { sku: row.pile.sku, bundle, units: row.to_come_back })
+    }
+  }
+
+  listed
 }

@@ -7,9 +7,31 @@ pub type Partial {
   pub readonly requested: Order,
   pub readonly returns: List<Return>,
 }
+  claim every sku: Text {
+    is_near(@amendment.final.lines, @requested.lines, @returns, sku)
+  }
+
+  // A loose item only takes the place of a bundle if the request has it so.
+  claim if loosens_a_bundle(@amendment.current.lines, @amendment.final.lines) {
+    loosens_a_bundle(@amendment.current.lines, @requested.lines)
+  }
+
   // The edits fit the records' fields.
   claim @amendment.edits.size <= 2 * order.max_lines
     and every step in @amendment.edits { step.index < order.max_lines }
+
+// The lines hold every requested unit of the SKU. Their other units are picked, and are just those
+// that are to come back. This adds up the components of all bundles, and `nearest.draft` claims it
+// of each bundle.
+spec fn is_near(lines: [Line], requested: [Line], listed: [Return], sku: Str) -> Bool {
+  loose = units_back(listed, sku, :item)
+  bundled = units_back(listed, sku, :component)
+  units_of(lines, sku, :item) == units_of(requested, sku, :item) + loose
+    and loose == max(picks_of(lines, sku, :item) - units_of(requested, sku, :item), 0)
+    and units_of(lines, sku, :component) == units_of(requested, sku, :component) + bundled
+    and 0 <= bundled <= picks_of(lines, sku, :component)
+    and units_of(lines, sku, :bundle) >= units_of(requested, sku, :bundle)
+}
 
 pub fn decide_nearest(current: Order, requested: Order) -> Decision {
   // Only a request that would be refused is decided any differently.
@@ -53,5 +75,12 @@ fn Partial.of(current: Order, requested: Order) -> Partial? {
   proof plan.plan_is_short(changes)
   proof positions_fit(current.lines, edits)
   amendment = Amendment.checked(current, goal, edits) else panic("the nearest plan is wrong")
-  Partial { amendment, requested, returns: nearest.returns_of(rows) }
+  listed = nearest.returns_of(rows)
+  prove amendment.final.lines == nearest.lines_left(rows)
+  prove every sku: Text { is_near(amendment.final.lines, requested.lines, listed, sku) } by {
+    rows_are_near(rows, requested.lines, listed, sku)
+  }
+
+  proof rows_loosen_alike(rows, requested.lines)
+  Partial { amendment, requested, returns: listed }
 }

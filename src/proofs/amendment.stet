@@ -50,3 +50,42 @@ proof fn positions_fit(lines: [Line], edits: [Edit]) {
 
   if edits.size > 0 { positions_fit(lines, edits[..edits.size - 1]) }
 }
+
+proof fn rows_are_near(rows: [Row], requested: [Line], listed: [Return], sku: Text) {
+  require nearest.is_finished(rows), plan.is_well_formed(nearest.changes_in(rows))
+  require same_goods(lines_after(nearest.changes_in(rows)), requested)
+  require nearest.lists_returns(listed, rows, sku)
+  claim is_near(nearest.lines_left(rows), requested, listed, sku)
+
+  wanted = lines_after(nearest.changes_in(rows))
+  order.same_goods_have_same_lines(wanted, requested)
+  prove every kind: order.Kind {
+    units_of(wanted, sku, kind) == units_of(requested, sku, kind)
+  }
+
+  nearest.units_add_up(rows, sku, :item)
+  nearest.units_add_up(rows, sku, :component)
+  nearest.units_add_up(rows, sku, :bundle)
+}
+
+proof fn rows_loosen_alike(rows: [Row], requested: [Line]) {
+  require nearest.is_finished(rows), plan.is_well_formed(nearest.changes_in(rows))
+  require same_goods(lines_after(nearest.changes_in(rows)), requested)
+  claim if loosens_a_bundle(lines_before(nearest.changes_in(rows)), nearest.lines_left(rows)) {
+    loosens_a_bundle(lines_before(nearest.changes_in(rows)), requested)
+  }
+
+  changes = nearest.changes_in(rows)
+  prove every line in nearest.lines_left(rows) {
+    if lines_of(nearest.lines_left(rows), line.goods.sku, :bundle)
+          < lines_of(lines_before(changes), line.goods.sku, :bundle)
+        and lines_of(nearest.lines_left(rows), line.goods.sku, :item)
+          > lines_of(lines_before(changes), line.goods.sku, :item) {
+      loosens_a_bundle(lines_before(changes), lines_after(changes))
+    }
+  } by {
+    nearest.lines_add_up(rows, line.goods.sku)
+  }
+
+  order.same_goods_loosen_alike(lines_before(changes), lines_after(changes), requested)
+}

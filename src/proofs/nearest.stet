@@ -57,7 +57,7 @@ spec fn is_row_of(row: Row, changes: [Change], piles: [Pile], at: Int) -> Bool {
   above = sums(changes, piles, piles[at], at)
   total = sums(changes, piles, piles[at], changes.size)
   refilled = change.picked() + max(total.wanted - total.picked - above.unpicked, 0)
-  is_first = change is not :added(_) and above.lines == 0
+  is_first = row.pile.kind != :bundle and change is not :added(_) and above.lines == 0
   row.change == change
     and row.pile == piles[at]
     and row.to_come_back == (if is_first { max(total.picked - total.wanted, 0) } else { 0 })
@@ -95,12 +95,13 @@ spec fn is_safe_row(rows: [Row], at: Int) -> Bool {
   if not (0 <= at < rows.size) { return false }
   row = rows[at]
   row.quantity >= row.change.picked()
+    and row.to_come_back >= 0
     and row.pile.sku == row.change.goods().sku
     and row.pile.kind == row.change.goods().kind
     and (row.change is not :added(_) or row.quantity == 0 or row.quantity == row.change.wanted())
     and match row.pile.kind {
       :item => row.pile.bundle is none
-      :bundle => row.pile.bundle == at
+      :bundle => row.pile.bundle == at and row.to_come_back == 0
       :component => row.pile.bundle is some(head)
         and 0 <= head < at
         and rows[at - 1].pile.bundle == head
