@@ -65,11 +65,8 @@ fn nearest_gains(
   claim result.size == rows.size and every gains in result { gains.size == columns.size }
 
   var gains = List<List<Gain>>()
-  for at, row in rows {
-    invariant gains.size == at and every done in gains { done.size == columns.size }
-
+  for row in rows {
     block = current[row]
-    prove can_pair(block, requested[columns[0]]) and block.size <= max_lines
     left_over = nearest.cost(removal(block))
     var row_gains = List<Gain>()
     for done, column in columns {
@@ -90,7 +87,6 @@ fn pair_cost(block: Block, wanted: Block) -> Int {
   claim 0 <= result < nearest.cost_limit
 
   changes = change_to(block, wanted)
-  prove converts(changes, block, wanted)
   proof plan.plan_is_short(changes)
   nearest.cost(changes)
 }

@@ -68,7 +68,6 @@ fn Partial.of(current: Order, requested: Order) -> Partial? {
   lines = plan.outcome(changes)
   if lines.size > order.max_lines { return none }
 
-  prove lines_before(changes) == current.lines and is_safe(changes)
   proof plan.picks_are_spared(changes)
   goal = Order.of(lines) catch _ { panic("the nearest order is invalid") }
   edits = plan.edits_for(changes)
@@ -76,7 +75,6 @@ fn Partial.of(current: Order, requested: Order) -> Partial? {
   proof positions_fit(current.lines, edits)
   amendment = Amendment.checked(current, goal, edits) else panic("the nearest plan is wrong")
   listed = nearest.returns_of(rows)
-  prove amendment.final.lines == nearest.lines_left(rows)
   prove every sku: Text { is_near(amendment.final.lines, requested.lines, listed, sku) } by {
     rows_are_near(rows, requested.lines, listed, sku)
   }

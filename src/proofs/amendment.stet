@@ -59,9 +59,6 @@ proof fn rows_are_near(rows: [Row], requested: [Line], listed: [Return], sku: Te
 
   wanted = lines_after(nearest.changes_in(rows))
   order.same_goods_have_same_lines(wanted, requested)
-  prove every kind: order.Kind {
-    units_of(wanted, sku, kind) == units_of(requested, sku, kind)
-  }
 
   nearest.units_add_up(rows, sku, :item)
   nearest.units_add_up(rows, sku, :component)

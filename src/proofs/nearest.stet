@@ -147,18 +147,12 @@ proof fn row_is_safe(rows: [Row], changes: [Change], piles: [Pile], at: Int) {
   require is_sound(changes), are_rows_of(rows, changes, piles), 0 <= at < rows.size
   claim is_safe_row(rows, at)
 
-  prove is_row_of(rows[at], changes, piles, at)
-
   sums_grow(changes, piles, piles[at], at + 1, changes.size)
-  prove rows[at].quantity >= changes[at].picked()
   if piles[at].kind == :component and piles[at].bundle is some(head) {
     prove is_under(changes, at, head)
-    prove is_row_of(rows[head], changes, piles, head)
-    prove is_row_of(rows[at - 1], changes, piles, at - 1)
     if changes[head] is :removed(_) {
       nothing_is_wanted(changes, piles, piles[at], changes.size)
       unpicked_is_counted(changes, piles, piles[at], at)
-      prove rows[at].quantity == changes[at].picked()
     }
   }
 }

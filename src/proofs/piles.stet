@@ -91,14 +91,6 @@ proof fn rows_are_plain(rows: [Row]) {
   claim every row in rows {
     row.pile.kind != :bundle or row.quantity >= row.change.wanted()
   }
-
-  prove every at in 0..rows.size {
-    is_safe_row(rows, at) and changes_in(rows)[at] == rows[at].change
-  }
-
-  prove every at in 0..rows.size {
-    is_nearest(rows, rows[at].pile) and in_pile(rows, rows[at].pile).has(rows[at])
-  }
 }
 
 // What's true of a product's rows is true of its lines.
@@ -188,10 +180,7 @@ pub proof fn units_add_up(rows: [Row], sku: Str, kind: Kind) {
   own = of_product(rows, sku, kind)
   if own.first() is some(first) {
     match kind {
-      :item => {
-        prove own == in_pile(rows, first.pile)
-        prove is_nearest(rows, first.pile)
-      }
+      :item => { prove own == in_pile(rows, first.pile) }
       :component => {
         bundles_add_up(rows, first.pile.sku, rows.size)
         prove own == components_above(rows, first.pile.sku, rows.size)
