@@ -29,11 +29,11 @@ lead to the same place as standard output, where the report goes, unless that's 
 | Exit code | Meaning |
 |-|-|
 | 0 | Every request was accepted. |
-| 1 | Some were refused, as in the example. The others' records were saved. |
+| 1 | Some were refused, as in the example, or partial. The records of all but the refused ones were saved. |
 | 2 | The command line or the input is wrong. Nothing was saved. |
 | 3 | The records couldn't be saved. |
 | 4 | The old programs disagreed with the new writer, crashed or didn't answer. Nothing was saved. |
-| 5 | The report couldn't be printed. Any records were saved, and some requests may have been refused. |
+| 5 | The report couldn't be printed. Any records were saved, and some requests may have been refused or partial. |
 | 101 | A bug. |
 
 **In a script, send the `--out` file after exit code 0, 1 or 5, and never otherwise.** It then holds
@@ -41,6 +41,22 @@ just this run's records. After 2, 3 or 4 it's as it was, so it may hold records 
 That promise covers only an ordinary file that nothing else writes to. `--out` may also be a pipe, or
 where standard error goes, but a pipe keeps what it took before a failure, and an error message can
 land among the records.
+
+## Getting as near as the picks allow
+With `--nearest`, a request that would be refused is **partial**, and gets records for the nearest order.
+That holds every unit that you requested, and otherwise only picked units, which are to come back as a
+return. If an order holds TEA 5 (3 picked), JAM 1 and TV 1, a request for TEA 2 and JAM 4 gives:
+
+    Order A1: partial
+      A1          0001D003LTV                  000001
+      A1          0002Q001LTEA                 000003
+      A1          0003Q002LJAM                 000004
+      To come back: TEA x1
+
+The comparison follows, with the old writer given your original request, and the totals count the
+partial orders too. One makes the exit code 1, even if it has no records. A request is still refused if
+its nearest order would pass 999 lines, or 999,999 on a line. [NOTES.md](NOTES.md#the-nearest-order) has
+the rules for repeated SKUs and for bundles.
 
 ## The input
 It's a JSON list like [example/requests.json](example/requests.json). Each entry has an `order` id,
@@ -59,13 +75,19 @@ quantities from 1 to 999,999, and ids of 12 and SKUs of 20 ASCII characters with
 **Proved,** for every order and request, once they've been read
 - An accepted amendment's edits, made one after another by position, give exactly the requested
   items and quantities, with each component in the requested bundle.
-- After every edit, each picked line is still there, as the same SKU, with the same picks and at
-  least that many units. No edit leaves a component without its bundle, or puts it under another.
+- After every edit, of a partial order too, each picked line is still there, as the same SKU, with the
+  same picks and at least that many units. No edit leaves a component without its bundle, or puts it
+  under another.
 - An order whose requested goods are the ones it holds gets no records, and nor does a refused one.
 - A request is refused only if no series of edits could meet it without canceling picks or breaking
   up a bundle on the way.
 - A refusal lists just the lines whose picks would be canceled by one way of meeting the request.
   No way of matching the lines would list fewer, or give an accepted request fewer edits.
+- With `--nearest`, only a request that would have been refused is decided any differently.
+- A partial order holds every requested unit of each loose SKU. Its other loose units are picked, and
+  are just those listed to come back. For each SKU among components, added up over all bundles, it holds
+  the requested units plus those listed, and no more are listed than are picked. It has at least the
+  requested quantity of each SKU's bundles.
 - The writer never panics or loops forever in deciding a request, and never panics in writing its
   records, so one order can't stop the others that way. This leaves out running out of memory or
   stack, though its recursion only goes from a bundle to its components.
@@ -80,13 +102,19 @@ allowed when `is_allowed` says so. That the warehouse reads the records that way
 
 **Checked on every run,** before anything is saved. It's proved that no order skips this.
 - The old reader, given the records that are to be saved, reaches the same lines with no picks
-  canceled. For an accepted request, the old writer's records give the same goods.
+  canceled. For an accepted request, the old writer's records give the same goods. For a partial one,
+  those lines are the nearest order.
 
 **Only tested**
 - Reading the JSON, picks included. Both writers and the old reader start from what was read, so the
   check above wouldn't notice a mistake there.
 - That no records delete a bundle and insert a loose item of its SKU, which order and SKU the message
   names, and that no valid request is rejected for it.
+- That a partial order is the nearest one: which SKUs get their requested lines, which lines give up or
+  take units, how bundles are paired, and that each bundle has its own requested components and returns.
+  These are compared with a model that tries every pairing.
+- That `--nearest` refuses only at the limits, and that once a partial order's records have been applied,
+  the same request gets no more.
 - That the old reader takes an edit with no picks canceled just when it's allowed.
 - Where a new line goes among the others, and that deletions come first.
 - Spelling the records, copying them into the file, the report, the choice among exit codes 0, 1 and 5
@@ -95,13 +123,15 @@ allowed when `is_allowed` says so. That the warehouse reads the records that way
 - That a crash leaves the records file either as it was or complete, and that the exit code says which
   when a call of the disk fails.
 
-An order of 999 lines that all have one SKU takes up to a second or two. A file of 100,000 six-line
-orders takes up to a minute, and about 600 MB.
+An order of 999 lines that all have one SKU takes up to a second or two, with `--nearest` too. A file
+of 100,000 six-line orders takes up to a minute, and about 600 MB, or 800 MB if half are partial.
 
 ## The code
 legacy/ has the old writer, the old reader and the record layout, which src/legacy.py calls in a
 sandbox. In src/, a request goes through input, matching (which line becomes which, as solved by
 assignment), plan (positions and sequence), amendment (the check), records, comparison and report.
+With `--nearest`, a refused one also goes through pairing (which bundle becomes which), nearest (each
+line's quantity, and what's to come back) and partial (the check).
 
-The rules are claimed in amendment.stet, in the terms that edits.stet, contents.stet and score.stet
-define. The lemmas are in src/proofs/, and proofs/found/ holds the prover's longer searches.
+The rules are claimed in amendment.stet and partial.stet, in the terms that edits.stet, contents.stet
+and score.stet define. The lemmas are in src/proofs/, and proofs/found/ holds the prover's longer searches.
