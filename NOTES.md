@@ -1,11 +1,11 @@
 # Notes
 
 ## Open questions
-- **Should a request that's sent again after a partial order ever be wrong input?** It can be, if one
-  SKU is both a bundle and a loose item. Take a picked bundle KIT, loose lines KIT 5 (all picked) and
-  KIT 1, and a request for just two loose lines of KIT 2. The partial order keeps the bundle and one
-  loose line, so the same request now has fewer bundle lines and more loose lines, and its file is
-  rejected with exit code 2. It gets no records, so rule 12 holds, and wrong input is as it was.
+- **What should a bundle at 0 mean, if one of its components is above 0?** The bundle isn't wanted and
+  the component is, but a component can't be without its bundle (rule 3). Dropping the component would
+  break rule 1, keeping the bundle would break rule 13, and a loose item isn't what was requested. So
+  that request is still wrong input, and its whole file waits. If the shop zeroes only the bundle's own
+  line when a customer drops a bundle, say so, and its components can go with it.
 
 ## Rules that always hold
 1. Applying an accepted amendment gives exactly the items and quantities that I requested.
@@ -25,6 +25,8 @@
     are just those listed to come back.
 11. No record of a partial order goes out until the old reader has reached the nearest order from them.
 12. Once a partial order's records have been applied, the same request gets no more records.
+13. A line that I request at 0 adds nothing to the order, and no record has a quantity of 0.
+14. A request with no 0 in it gets the same records as before 0 was allowed.
 
 ## Other rules
 - The record layout is the one in legacy/records.py, and its field widths are the program's only limits.
@@ -48,6 +50,11 @@
 - It's also rejected whole if a request has fewer bundle lines and more loose item lines of one SKU
   than its order, picked or not. Components aren't loose items, and `"components": []` is a bundle.
   The message names the first such order, and the first such SKU among its requested loose items.
+- A requested line at 0 isn't wanted, and says nothing about any other line. A request goes just as if
+  its lines at 0 had been left out: in matching, placing, refusals, the 999 lines, the rule above, and
+  what the old writer is given. So a bundle at 0 beside a new loose item of its SKU is still wrong input.
+- A bundle at 0 with a component above 0 rejects its file whole, with or without `--nearest`. The message
+  names the order, its first such bundle, and that bundle's first such component.
 - `--out` replaces its file, even with nothing if there are no records. It can't be the input file,
   or a file with the same bytes as the input. Requests that were changed on their way through a pipe
   can't be traced to their file, so that one isn't protected.
@@ -77,6 +84,8 @@ With `--nearest`, a request that would be refused is partial, and gets records f
   isn't listed to come back.
 - Picked units count only where they are: among the loose items, or in their own bundle.
 - If the nearest order would pass 999 lines, or 999,999 on a line, the request is refused.
+- Where one SKU is both a bundle and a loose item, a request that's sent again after a partial order may
+  be wrong input, since the partial order can keep a bundle that wasn't requested.
 - If a new line's neighbor in the request is of a SKU that keeps its current lines, the new line goes
   where it would if that SKU's lines had been matched as requested.
 - The report lists what's to come back in the sequence of each SKU's first line in the current order,
