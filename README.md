@@ -58,6 +58,11 @@ partial orders too. One makes the exit code 1, even if it has no records. A requ
 its nearest order would pass 999 lines, or 999,999 on a line. [NOTES.md](NOTES.md#the-nearest-order) has
 the rules for repeated SKUs and for bundles.
 
+Where one SKU is both a bundle and a loose item, a request that you send again after a partial order may
+be wrong input. The partial order can keep a picked bundle and delete a loose line, so that the same
+request now has fewer bundle lines and more loose lines (see below). Its whole file then exits with 2,
+so take that request out. It would have got no more records.
+
 ## The input
 It's a JSON list like [example/requests.json](example/requests.json). Each entry has an `order` id,
 its `current` lines as the warehouse holds them, and all the `requested` lines that it should have.

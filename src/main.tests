@@ -590,3 +590,16 @@ test "with --nearest, wrong input is still wrong" with scenarios {
     expect read_file("records") == "earlier\n"
   })
 }
+
+test "if a SKU is both a bundle and a loose item, a request that's sent again may be wrong input"
+    with scenarios {
+  requested = "KIT:2 KIT:2"
+  with_tool(() => {
+    first = entry_json("K1", "*KIT:1 +MUG:1/1 KIT:5/5 KIT:1", requested)
+    expect run_requests([first], "--nearest --out records").exit_code == 1
+    expect read_file("records") == "K1          0001D004LKIT                 000001\n"
+
+    again = entry_json("K1", "*KIT:1 +MUG:1/1 KIT:5/5", requested)
+    expect run_requests([again], "--nearest") == needs_components("K1", "KIT")
+  })
+}
