@@ -69,12 +69,19 @@ its `current` lines as the warehouse holds them, and all the `requested` lines t
 A line has a `sku` and a `quantity`, and a bundle also has `components`, whose quantities are the
 total units to pick. Each current item and component has to say how many are `picked`.
 
-A request is wrong if, for any SKU, it has both fewer bundle lines and more loose item lines than its
+A requested quantity of 0 means that the line isn't wanted, and the request goes just as if you'd left
+that line out. If an order holds TEA 5 and JAM 1, a request for TEA 5 and JAM 0 deletes JAM. A 0 says
+nothing about any other line, so a wanted bundle whose components are all at 0 stays, with no components.
+**To drop a bundle, put its components at 0 too,** or leave them out. A component above 0 is still wanted
+and can't be without its bundle, so under a bundle at 0 it's wrong input.
+
+A request is also wrong if, for any SKU, it has both fewer bundle lines and more loose item lines than its
 current order, as when a bundle's `components` is forgotten or `null`. So really turning a bundle
 into a loose item takes two runs: one that removes the bundle, and then one that adds the item.
 
 The [record's fields](legacy/records.py) allow 999 lines in an order (counting components),
 quantities from 1 to 999,999, and ids of 12 and SKUs of 20 ASCII characters with no spaces.
+Requested lines at 0 don't count as lines, here or in the rule above, but still need a valid SKU.
 
 ## How sure it is
 **Proved,** for every order and request, once they've been read

@@ -14,8 +14,11 @@ data CurrentLine {
 } where (picked is none) != (components is none), "needs picked or components, and not both"
 
 data CurrentComponent { sku: Sku, quantity: Quantity, picked: Picked }
-data RequestedLine { sku: Sku, quantity: Quantity, components: List<RequestedComponent>? }
-data RequestedComponent { sku: Sku, quantity: Quantity }
+
+// 0 means that the line isn't wanted. Such a line is dropped here, so no Order has one.
+type WantedUnits = Int where 0 <= it <= 999_999
+data RequestedLine { sku: Sku, quantity: WantedUnits, components: List<RequestedComponent>? }
+data RequestedComponent { sku: Sku, quantity: WantedUnits }
 
 RequestJson is Json
 
@@ -42,7 +45,7 @@ pub fn parse_requests(source: [u8]) -> List<Request> {
     seen.add(entry.order)
 
     current = entry.current.flat_map(line => line.flattened())
-    requested = entry.requested.flat_map(line => line.flattened())
+    requested = wanted_lines(entry.requested, entry.order)
     request = Request {
       id: entry.order,
       current: checked_order(current, "order {entry.order}, current"),
@@ -72,14 +75,35 @@ fn CurrentLine.flattened(self) -> List<Line> {
   }))
 }
 
+fn wanted_lines(requested: [RequestedLine], order_id: Str) -> List<Line> {
+  // With its bundle dropped, a wanted component would belong to the bundle above, or to none.
+  for line in requested {
+    if line.quantity == 0 and line.wanted_components().first() is some(component) {
+      fail InvalidInput {
+        message: "order {order_id}, requested: bundle {line.sku} has a quantity of 0, "
+          + "but its component {component.goods.sku} is still wanted",
+      }
+    }
+  }
+
+  requested.filter(line => line.quantity > 0).flat_map(line => line.flattened())
+}
+
 fn RequestedLine.flattened(self) -> List<Line> {
-  components =
-    @components else return [Line { goods: Goods { sku: @sku, kind: :item, quantity: @quantity } }]
-  bundle_lines(
-    @sku,
-    @quantity,
-    components.map(inner => component_line(inner.sku, inner.quantity, 0)),
-  )
+  require @quantity > 0
+
+  if @components is none {
+    return [Line { goods: Goods { sku: @sku, kind: :item, quantity: @quantity } }]
+  }
+
+  bundle_lines(@sku, @quantity, @wanted_components())
+}
+
+fn RequestedLine.wanted_components(self) -> List<Line> {
+  components = @components else return []
+  components
+    .filter(inner => inner.quantity > 0)
+    .map(inner => component_line(inner.sku, inner.quantity, 0))
 }
 
 fn bundle_lines(sku: Sku, quantity: Quantity, components: [Line]) -> List<Line> {

@@ -1,4 +1,4 @@
-import ./samples { SampleFile, file_of, generated_order, order_of, valid_requests }
+import ./samples { SampleFile, entry_json, file_of, generated_order, order_of, valid_requests }
 
 test "bundles are flattened into lines" {
   source = `
@@ -56,18 +56,43 @@ test "picks have to be stated, and possible" {
 }
 
 test "every value has to fit its field" {
-  expect problem("", `{"sku": "TEA", "quantity": 0}`)
-    == `"[0].requested[0].quantity": must be 1 to 999999`
-  expect problem("", `{"sku": "TEA", "quantity": 1000000}`)
-    == `"[0].requested[0].quantity": must be 1 to 999999`
+  for quantity in ["-1", "1000000"] {
+    tea = `{"sku": "TEA", "quantity": ` + quantity + "}"
+    expect problem("", tea) == `"[0].requested[0].quantity": must be 0 to 999999`
+    expect problem("", `{"sku": "KIT", "quantity": 1, "components": [` + tea + "]}")
+      == `"[0].requested[0].components[0].quantity": must be 0 to 999999`
+  }
+
   for sku in ["", "A B", "THÉ", "A\\n", "A".repeat(21)] {
-    expect problem("", `{"quantity": 1, "sku": "` + sku + `"}`)
-      == `"[0].requested[0].sku": must be 1 to 20 ASCII characters, with no spaces`
+    for quantity in ["0", "1"] {
+      line = `{"quantity": ` + quantity + `, "sku": "` + sku + `"}`
+      rule = "must be 1 to 20 ASCII characters, with no spaces"
+      expect problem("", line) == `"[0].requested[0].sku": ` + rule
+      expect problem("", `{"sku": "KIT", "quantity": 0, "components": [` + line + "]}")
+        == `"[0].requested[0].components[0].sku": ` + rule
+    }
   }
 
   expect problem_in(`[{"order": "ABCDEFGHIJKLM", "current": [], "requested": []}]`)
     == `"[0].order": must be 1 to 12 ASCII characters, with no spaces`
   expect problem("", List<Text>.filled(1000, `{"sku": "TEA", "quantity": 1}`).join(","))
+    == "order A1, requested: there are 1000 lines, and records can only reach 999"
+}
+
+test "a current line can't be at 0" {
+  empty_tea = `{"sku": "TEA", "quantity": 0, "picked": 0}`
+  expect problem(empty_tea) == `"[0].current[0].quantity": must be 1 to 999999`
+  expect problem(`{"sku": "KIT", "quantity": 0, "components": []}`)
+    == `"[0].current[0].quantity": must be 1 to 999999`
+  expect problem(`{"sku": "KIT", "quantity": 1, "components": [` + empty_tea + "]}")
+    == `"[0].current[0].components[0].quantity": must be 1 to 999999`
+}
+
+test "only wanted lines count toward the limit" {
+  padded = "TEA:1 JAM:0 *BOX:0 +PEN:0 *KIT:1 +MUG:0 +CUP:1 ".repeat(333)
+  expect parse_requests("[{entry_json("A1", "", padded)}]")[0].requested
+    == order_of("TEA:1 *KIT:1 +CUP:1 ".repeat(333))
+  expect problem_in("[{entry_json("A1", "", padded + "OAT:1")}]")
     == "order A1, requested: there are 1000 lines, and records can only reach 999"
 }
 

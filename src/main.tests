@@ -315,11 +315,15 @@ test "whichever call of Python crashes, its order is named and nothing is saved"
 }
 
 // The report is as given, and the saved records are the ones in it.
-fn expect_nearest(entries: [Text], exit_code: Int, stdout: Str) {
-  ran = run_requests(entries, "--nearest --out records")
+fn expect_report(entries: [Text], options: Str, exit_code: Int, stdout: Str) {
+  ran = run_requests(entries, "--out records {options}")
   expect ran.stdout == stdout and ran.exit_code == exit_code and ran.stderr == ""
   shown = stdout.lines().filter(line => line.get(14) == '0' and not line.has(':'))
   expect read_file("records") == shown.map(line => "{line.trim()}\n").join("")
+}
+
+fn expect_nearest(entries: [Text], exit_code: Int, stdout: Str) {
+  expect_report(entries, "--nearest", exit_code, stdout)
 }
 
 test "only with --nearest does a request that would be refused get records" with scenarios {
@@ -601,5 +605,174 @@ test "if a SKU is both a bundle and a loose item, a request that's sent again ma
 
     again = entry_json("K1", "*KIT:1 +MUG:1/1 KIT:5/5", requested)
     expect run_requests([again], "--nearest") == needs_components("K1", "KIT")
+  })
+}
+
+test "a line at 0 is deleted, and does nothing if the order doesn't hold it" with scenarios {
+  entries = [
+    entry_json("A1", "TEA:5/2 JAM:1", "TEA:5 JAM:0"),
+    entry_json("A2", "TEA:5/5", "TV:0 TEA:5"),
+  ]
+  with_tool(() => {
+    expect_report(entries, "", 0, """
+      Order A1: amended
+        A1          0001D002LJAM                 000001
+        New writer: 1 record, 0 picked units canceled
+        Old writer: 3 records, 2 picked units canceled
+        Final orders: the same items and quantities
+
+      Order A2: unchanged
+        New writer: 0 records, 0 picked units canceled
+        Old writer: 2 records, 5 picked units canceled
+        Final orders: the same items and quantities
+
+      2 orders: 1 amended, 1 unchanged, 0 refused
+
+      """)
+  })
+}
+
+test "a component or a whole bundle can be at 0, and a wanted bundle can be left empty"
+    with scenarios {
+  entries = [
+    entry_json("B1", "*KIT:1 +MUG:2/1 +SPOON:2", "*KIT:1 +MUG:2 +SPOON:0"),
+    entry_json("B2", "TEA:1 *KIT:1 +MUG:2", "TEA:1 *KIT:0 +MUG:0"),
+    entry_json("B3", "*KIT:2 +MUG:2", "*KIT:2 +MUG:0"),
+  ]
+  with_tool(() => {
+    expect_report(entries, "", 0, """
+      Order B1: amended
+        B1          0001D003CSPOON               000002
+        New writer: 1 record, 0 picked units canceled
+        Old writer: 5 records, 1 picked unit canceled
+        Final orders: the same items and quantities
+
+      Order B2: amended
+        B2          0001D003CMUG                 000002
+        B2          0002D002BKIT                 000001
+        New writer: 2 records, 0 picked units canceled
+        Old writer: 4 records, 0 picked units canceled
+        Final orders: the same items and quantities
+
+      Order B3: amended
+        B3          0001D002CMUG                 000002
+        New writer: 1 record, 0 picked units canceled
+        Old writer: 3 records, 0 picked units canceled
+        Final orders: the same items and quantities
+
+      3 orders: 3 amended, 0 unchanged, 0 refused
+
+      """)
+  })
+}
+
+test "a 0 isn't tied to a current line, and doesn't place a new one" with scenarios {
+  entries = [entry_json("C1", "TEA:2/2 TEA:3 JAM:1", "TEA:0 TEA:2 JAM:0 CUP:1")]
+  with_tool(() => {
+    expect_report(entries, "", 0, """
+      Order C1: amended
+        C1          0001D003LJAM                 000001
+        C1          0002D002LTEA                 000003
+        C1          0003I002LCUP                 000001
+        New writer: 3 records, 0 picked units canceled
+        Old writer: 5 records, 2 picked units canceled
+        Final orders: the same items and quantities
+
+      1 order: 1 amended, 0 unchanged, 0 refused
+
+      """)
+  })
+}
+
+test "a picked line at 0 can't be removed, or with --nearest keeps just its picks" with scenarios {
+  entries = [entry_json("D1", "TEA:5/3 TV:1 JAM:1", "TEA:0 TV:0 JAM:1")]
+  with_tool(() => {
+    expect_report(entries, "", 1, """
+      Order D1: refused
+        Line 1, TEA: can't be removed, with 3 of 5 picked
+        New writer: 0 records, 0 picked units canceled
+        Old writer: 4 records, 3 picked units canceled
+        Final orders: different
+          Only with the new writer: TEA x5
+          Only with the new writer: TV x1
+
+      1 order: 0 amended, 0 unchanged, 1 refused
+
+      """)
+
+    expect_nearest(entries, 1, """
+      Order D1: partial
+        D1          0001D002LTV                  000001
+        D1          0002Q001LTEA                 000003
+        To come back: TEA x3
+        New writer: 2 records, 0 picked units canceled
+        Old writer: 4 records, 3 picked units canceled
+        Final orders: different
+          Only with the new writer: TEA x3
+
+      1 order: 0 amended, 0 unchanged, 1 partial, 0 refused
+
+      """)
+  })
+}
+
+test "lines at 0 don't count toward the 999, or go to the old writer" with scenarios {
+  entries = [entry_json("E1", "TEA:1", "X:0 ".repeat(999) + "TEA:2")]
+  with_tool(() => {
+    expect_report(entries, "", 0, """
+      Order E1: amended
+        E1          0001Q001LTEA                 000002
+        New writer: 1 record, 0 picked units canceled
+        Old writer: 2 records, 0 picked units canceled
+        Final orders: the same items and quantities
+
+      1 order: 1 amended, 0 unchanged, 0 refused
+
+      """)
+  })
+}
+
+fn wrong_input(message: Str) -> CommandResult {
+  CommandResult { exit_code: 2, stderr: "amend: {message}\n" }
+}
+
+test "a current quantity of 0, or a negative one in a request, is still wrong input"
+    with scenarios {
+  with_tool(() => {
+    expect run_requests([entry_json("F1", "TEA:0", "TEA:0")])
+      == wrong_input(`"[0].current[0].quantity": must be 1 to 999999`)
+    expect run_requests([entry_json("G1", "TEA:1", "TEA:-1")])
+      == wrong_input(`"[0].requested[0].quantity": must be 0 to 999999`)
+    expect read_file("records") == "earlier\n"
+  })
+}
+
+test "a wanted component of a bundle at 0 is never dropped, made loose or given another bundle"
+    with scenarios {
+  above = each("", "TEA:1", "*BOX:1 +PEN:1")
+  options = each("", "--nearest")
+  entries = [
+    entry_json("Z1", "JAM:1", "JAM:0"),
+    entry_json("Z2", "{above} *KIT:1 +MUG:2", "{above} *KIT:0 +CUP:0 +MUG:2 +OAT:1 *SET:0 +PIN:1"),
+  ]
+  with_tool(() => {
+    expect run_requests(entries, "--out records {options}") == wrong_input(
+      "order Z2, requested: bundle KIT has a quantity of 0, but its component MUG is still wanted"
+    )
+    expect read_file("records") == "earlier\n"
+  })
+}
+
+test "a line at 0 is neither a bundle that stays nor a loose item that takes its place"
+    with scenarios {
+  with_tool(() => {
+    expect run_requests([entry_json("K1", "*KIT:1 +MUG:2", "*KIT:0 +MUG:0 KIT:1")])
+      == needs_components("K1", "KIT")
+    expect run_requests([entry_json("K2", "*KIT:1 +MUG:2", "KIT:0")]).exit_code == 0
+    expect read_file("records") == """
+      K2          0001D002CMUG                 000002
+      K2          0002D001BKIT                 000001
+
+      """
   })
 }

@@ -3,9 +3,12 @@ import ./nearest { Return }
 import ./order { Goods, Kind, Line, Order }
 import ./plan { Change }
 
+// A line as it's written in the file of requests, where its quantity may be out of range.
+data Written { sku: Text, kind: Kind, quantity: Int, picked: Int }
+
 // Reads a line such as "TEA:5/3", which is five of TEA with three picked. A bundle begins with *,
 // and a component with +.
-pub fn line(word: Str) -> Line {
+fn written(word: Str) -> Written {
   kind: Kind = match word[0] {
     '*' => :bundle
     '+' => :component
@@ -14,7 +17,12 @@ pub fn line(word: Str) -> Line {
 
   (sku, some(numbers)) = word.trim_prefix("*").trim_prefix("+").cut(':') else panic("no quantity")
   (quantity, picked) = numbers.cut('/')
-  Line { goods: Goods { sku, kind, quantity: number(quantity) }, picked: number(picked else "0") }
+  Written { sku, kind, quantity: number(quantity), picked: number(picked else "0") }
+}
+
+pub fn line(word: Str) -> Line {
+  Written { sku, kind, quantity, picked } = written(word)
+  Line { goods: Goods { sku, kind, quantity }, picked }
 }
 
 fn number(digits: Str) -> Int { digits.to_int() else panic("not a number") }
@@ -25,13 +33,19 @@ pub fn order_of(words: Str) -> Order { Order.of(lines(words)) }
 
 // An entry in the file of requests, from lines that are written as above.
 pub fn entry_json(id: Str, current: Str, requested: Str) -> Text {
-  "\{\"order\":\"{id}\",\"current\":{lines_json(lines(current), true)},"
-    + "\"requested\":{lines_json(lines(requested), false)}}"
+  "\{\"order\":\"{id}\",\"current\":{lines_json(current, true)},"
+    + "\"requested\":{lines_json(requested, false)}}"
 }
 
-fn lines_json(all: [Line], is_current: Bool) -> Text {
-  objects = blocks(all).map(block => {
-    if block[0].goods.kind == :item { return "\{{line_fields(block[0], is_current)}}" }
+fn lines_json(words: Str, is_current: Bool) -> Text {
+  var nested = List<List<Written>>()
+  for line in words.words().map(word => written(word)) {
+    if line.kind != :component { nested.push([]) }
+    nested[nested.size - 1].push(line)
+  }
+
+  objects = nested.map(block => {
+    if block[0].kind == :item { return "\{{line_fields(block[0], is_current)}}" }
     inner = block[1..].map(component => "\{{line_fields(component, is_current)}}")
     "\{{line_fields(block[0], false)},\"components\":[{inner.join(",")}]}"
   })
@@ -39,9 +53,9 @@ fn lines_json(all: [Line], is_current: Bool) -> Text {
   "[{objects.join(",")}]"
 }
 
-fn line_fields(line: Line, has_picks: Bool) -> Text {
+fn line_fields(line: Written, has_picks: Bool) -> Text {
   picked = if has_picks { ",\"picked\":{line.picked}" } else { "" }
-  "\"sku\":\"{line.goods.sku}\",\"quantity\":{line.goods.quantity}{picked}"
+  "\"sku\":\"{line.sku}\",\"quantity\":{line.quantity}{picked}"
 }
 
 // Each loose item, and each bundle with its components.
