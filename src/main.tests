@@ -776,3 +776,61 @@ test "a line at 0 is neither a bundle that stays nor a loose item that takes its
       """
   })
 }
+
+// The lines at `zeros` are requested at 0. They count from 0, and go round if the request is
+// shorter.
+data RequestWithZeros { sample: SampleRequest, zeros: List<u8> }
+
+// Returns the order's entry as the shop sends it, and with the lines at 0 taken out by hand.
+// There's no way to take them out if a wanted component would lose its bundle.
+fn RequestWithZeros.entries(self) -> (Text, Text?) {
+  current = generated_order(@sample.current, @sample.has_picks).lines
+    .map(line => "{word(line, line.goods.quantity)}/{line.picked}")
+    .join(" ")
+  requested = generated_order(@sample.requested, false).lines
+  var sent = "", by_hand = "", is_head_wanted = false, has_orphan = false
+  for at, line in requested {
+    is_wanted = not @zeros.any(zero => Int(zero) % requested.size == at)
+    sent.add("{word(line, if is_wanted { line.goods.quantity } else { 0 })} ")
+    if is_wanted { by_hand.add("{word(line, line.goods.quantity)} ") }
+    if line.goods.kind != :component { is_head_wanted = is_wanted }
+    if is_wanted and not is_head_wanted { has_orphan = true }
+  }
+
+  (
+    entry_json("A1", current, sent),
+    if has_orphan { none } else { entry_json("A1", current, by_hand) },
+  )
+}
+
+fn word(line: Line, quantity: Int) -> Text {
+  mark = match line.goods.kind {
+    :item => ""
+    :bundle => "*"
+    :component => "+"
+  }
+
+  "{mark}{line.goods.sku}:{quantity}"
+}
+
+test "a request goes just as if its lines at 0 had been taken out by hand" (
+  request: RequestWithZeros,
+  is_nearest: Bool,
+) with scenarios {
+  options = if is_nearest { "--nearest" } else { "" }
+  (sent, by_hand) = request.entries()
+  with_tool(() => {
+    write_file("expected", "earlier\n")
+    ran = run_requests([sent], "--out records {options}")
+    if by_hand is some(entry) {
+      expect ran == run_requests([entry], "--out expected {options}")
+    } else {
+      expect ran.exit_code == 2 and ran.stderr.ends_with("is still wanted\n")
+    }
+
+    expect read_file("records") == read_file("expected")
+    expect not ran.stdout.contains("lowered to 0")
+    saved = read_file("records") else panic("the file is never removed")
+    expect not saved.lines().any(record => record.ends_with("000000"))
+  })
+}
