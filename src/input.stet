@@ -2,6 +2,7 @@
 import json { Json }
 import ./comparison { Request }
 import ./order { Goods, Line, Order, OrderId, Picked, Quantity, Sku, loosens_a_bundle, max_lines }
+import ./order { Kind, blocks_of }
 
 data RequestJson { order: OrderId, current: List<CurrentLine>, requested: List<RequestedLine> }
 
@@ -31,12 +32,26 @@ pub fn parse_requests(source: [u8]) -> List<Request> {
     }
   }
 
+  // Each request holds just the lines above 0 that its entry was decoded with.
+  claim if succeeds {
+    any json.decode_strict<List<RequestJson>>(_, _, _) returned decoded {
+      result.size == decoded.size and every at, request in result {
+        are_wanted(request.requested.lines, decoded[at].requested)
+      }
+    }
+  }
+
   entries = json.decode_strict<List<RequestJson>>(source) catch e {
     fail InvalidInput { message: "{e}" }
   }
 
   var requests = List<Request>(), seen = Set<Text>()
-  for entry in entries {
+  for done, entry in entries {
+    invariant requests.size == done
+    invariant every at, request in requests {
+      are_wanted(request.requested.lines, entries[at].requested)
+    }
+
     // A second amendment's positions would be for the order as it was before the first.
     if seen.has(entry.order) {
       fail InvalidInput { message: "order {entry.order} is listed twice" }
@@ -75,10 +90,46 @@ fn CurrentLine.flattened(self) -> List<Line> {
   }))
 }
 
+// Each loose item and bundle above 0 has its block, in its turn, and there are no others.
+spec fn are_wanted(lines: [Line], requested: [RequestedLine]) -> Bool {
+  wanted = requested.filter(line => line.quantity > 0)
+  blocks_of(lines).size == wanted.size
+    and every at, line in wanted { is_block_for(blocks_of(lines)[at], line) }
+}
+
+// The block is the requested line, followed by just its own components that are above 0.
+spec fn is_block_for(block: [Line], line: RequestedLine) -> Bool {
+  wanted = (line.components else []).filter(inner => inner.quantity > 0)
+  kind: Kind = if line.components is none { :item } else { :bundle }
+  block.size == 1 + wanted.size
+    and is_line(block[0], line.sku, kind, line.quantity)
+    and every at, inner in wanted {
+      is_line(block[at + 1], inner.sku, :component, inner.quantity)
+    }
+}
+
+spec fn is_line(line: Line, sku: Str, kind: Kind, quantity: Int) -> Bool {
+  line.goods.sku == sku and line.goods.kind == kind and line.goods.quantity == quantity
+}
+
+spec fn strands_a_component(line: RequestedLine) -> Bool {
+  line.quantity == 0 and any inner in (line.components else []) { inner.quantity > 0 }
+}
+
 fn wanted_lines(requested: [RequestedLine], order_id: Str) -> List<Line> {
-  // With its bundle dropped, a wanted component would belong to the bundle above, or to none.
-  for line in requested {
-    if line.quantity == 0 and line.wanted_components().first() is some(component) {
+  claim fails == any line in requested { strands_a_component(line) }
+  claim if succeeds { are_wanted(result, requested) }
+
+  var lines = List<Line>()
+  for at, line in requested {
+    invariant are_wanted(lines, requested[..at])
+
+    if line.quantity > 0 {
+      block = line.flattened()
+      proof order.block_is_added(lines, block)
+      lines.append(block)
+    } else if line.wanted_components().first() is some(component) {
+      // With its bundle dropped, it would belong to the bundle above, or to none.
       fail InvalidInput {
         message: "order {order_id}, requested: bundle {line.sku} has a quantity of 0, "
           + "but its component {component.goods.sku} is still wanted",
@@ -86,11 +137,12 @@ fn wanted_lines(requested: [RequestedLine], order_id: Str) -> List<Line> {
     }
   }
 
-  requested.filter(line => line.quantity > 0).flat_map(line => line.flattened())
+  lines
 }
 
 fn RequestedLine.flattened(self) -> List<Line> {
   require @quantity > 0
+  claim is_block_for(result, self)
 
   if @components is none {
     return [Line { goods: Goods { sku: @sku, kind: :item, quantity: @quantity } }]

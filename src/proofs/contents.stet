@@ -80,6 +80,13 @@ pub proof fn blocks_join(a: [Line], b: [Line]) {
   if b.size > 0 { blocks_join(a, b[..b.size - 1]) }
 }
 
+pub proof fn block_is_added(lines: [Line], block: [Line]) {
+  require block.size > 0, every at, line in block { (line.goods.kind == :component) == (at > 0) }
+  claim blocks_of(lines + block) == blocks_of(lines) + [block]
+
+  if block.size > 1 { block_is_added(lines, block[..block.size - 1]) }
+}
+
 spec fn lines_with(blocks: [[Line]], goods: Goods) -> Int {
   blocks.sum(block => goods_of(block).count_of(goods))
 }
