@@ -148,3 +148,16 @@ check_nearest("a bundle of 500 SKUs among 499", [([{"sku": "KIT", "quantity": 1,
 
 taken = {"sku": "OAT", "quantity": 2, "picked": 2}, {"sku": "OAT", "quantity": 1}
 check_nearest("2,000 orders", [shuffled([taken, item("JAM"), bundle(3)]) for _ in range(2000)])
+
+
+def padded(entries):
+    """Returns the request with 99 lines at 0 before each of its own."""
+    zeros = [{"sku": "MUG", "quantity": 0}] * 99
+    inner = [{**entry, "components": padded(entry["components"])} if "components" in entry else entry for entry in entries]
+    return [line for entry in inner for line in zeros + [entry]]
+
+
+# There's no limit on lines at 0, and they change neither the records nor the report.
+current, requested = shuffled([bundle(36) for _ in range(27)])
+plain = run("999 lines", [(current, requested)])
+assert run("  among 98,901 at 0", [(current, padded(requested))]) == plain
