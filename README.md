@@ -84,7 +84,10 @@ quantities from 1 to 999,999, and ids of 12 and SKUs of 20 ASCII characters with
 Requested lines at 0 don't count as lines, here or in the rule above, but still need a valid SKU.
 
 ## How sure it is
-**Proved,** for every order and request, once they've been read
+**Proved,** for every order and request, once the JSON has been decoded
+- The request that both writers get is just your lines above 0, in your sequence, with your SKUs and
+  quantities, and each component in its own bundle. A line at 0 adds nothing to it. A request
+  with a component above 0 under a bundle at 0 never reaches them.
 - An accepted amendment's edits, made one after another by position, give exactly the requested
   items and quantities, with each component in the requested bundle.
 - After every edit, of a partial order too, each picked line is still there, as the same SKU, with the
@@ -118,8 +121,10 @@ allowed when `is_allowed` says so. That the warehouse reads the records that way
   those lines are the nearest order.
 
 **Only tested**
-- Reading the JSON, picks included. Both writers and the old reader start from what was read, so the
-  check above wouldn't notice a mistake there.
+- Decoding the JSON, and reading the current order from it, picks included. Both writers and the old
+  reader start from what was read, so the check above wouldn't notice a mistake there.
+- That a request with lines at 0 gets the same report, records and exit code as one with them left out,
+  that they don't count toward the 999, and that no record spells a quantity of 0.
 - That no records delete a bundle and insert a loose item of its SKU, which order and SKU the message
   names, and that no valid request is rejected for it.
 - That a partial order is the nearest one: which SKUs get their requested lines, which lines give up or
@@ -140,10 +145,11 @@ of 100,000 six-line orders takes up to a minute, and about 600 MB, or 800 MB if 
 
 ## The code
 legacy/ has the old writer, the old reader and the record layout, which src/legacy.py calls in a
-sandbox. In src/, a request goes through input, matching (which line becomes which, as solved by
-assignment), plan (positions and sequence), amendment (the check), records, comparison and report.
-With `--nearest`, a refused one also goes through pairing (which bundle becomes which), nearest (each
-line's quantity, and what's to come back) and partial (the check).
+sandbox. In src/, a request goes through input (which drops the lines at 0), matching (which line
+becomes which, as solved by assignment), plan (positions and sequence), amendment (the check), records,
+comparison and report. With `--nearest`, a refused one also goes through pairing (which bundle becomes
+which), nearest (each line's quantity, and what's to come back) and partial (the check).
 
-The rules are claimed in amendment.stet and partial.stet, in the terms that edits.stet, contents.stet
-and score.stet define. The lemmas are in src/proofs/, and proofs/found/ holds the prover's longer searches.
+The rules are claimed in input.stet, amendment.stet and partial.stet, in the terms that edits.stet,
+contents.stet and score.stet define. The lemmas are in src/proofs/, and proofs/found/ holds the prover's
+longer searches.

@@ -122,6 +122,7 @@ fn wanted_lines(requested: [RequestedLine], order_id: Str) -> List<Line> {
 
   var lines = List<Line>()
   for at, line in requested {
+    // A wanted line adds one whole block, so no component can join the block before it.
     invariant are_wanted(lines, requested[..at])
 
     if line.quantity > 0 {
