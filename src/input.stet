@@ -90,10 +90,12 @@ fn CurrentLine.flattened(self) -> List<Line> {
   }))
 }
 
-// Each loose item and bundle above 0 has its block, in its turn, and there are no others.
+// Each loose item and bundle above 0 has its block, in its turn, and there are no others. No
+// component above 0 is lost with its bundle.
 spec fn are_wanted(lines: [Line], requested: [RequestedLine]) -> Bool {
   wanted = requested.filter(line => line.quantity > 0)
   blocks_of(lines).size == wanted.size
+    and not (any line in requested { strands_a_component(line) })
     and every at, line in wanted { is_block_for(blocks_of(lines)[at], line) }
 }
 
