@@ -40,7 +40,7 @@ lead to the same place as standard output, where the report goes, unless that's 
 just this run's records. After 2, 3 or 4 it's as it was, so it may hold records that you've already sent.
 That promise covers only an ordinary file that nothing else writes to. `--out` may also be a pipe, or
 where standard error goes, but a pipe keeps what it took before a failure, and an error message can
-land among the records.
+land among the records. `--help` exits with 0 and saves nothing, even beside `--out`.
 
 ## Getting as near as the picks allow
 With `--nearest`, a request that would be refused is **partial**, and gets records for the nearest order.
@@ -84,49 +84,62 @@ quantities from 1 to 999,999, and ids of 12 and SKUs of 20 ASCII characters with
 Requested lines at 0 don't count as lines, here or in the rule above, but still need a valid SKU.
 
 ## How sure it is
-**Proved,** for every order and request, once the JSON has been decoded
-- The request that both writers get is just your lines above 0, in your sequence, with your SKUs and
-  quantities, and each component in its own bundle. A line at 0 adds nothing to it. A request
-  with a component above 0 under a bundle at 0 never reaches them.
-- An accepted amendment's edits, made one after another by position, give exactly the requested
-  items and quantities, with each component in the requested bundle.
-- After every edit, of a partial order too, each picked line is still there, as the same SKU, with the
-  same picks and at least that many units. No edit leaves a component without its bundle, or puts it
-  under another.
-- An order whose requested goods are the ones it holds gets no records, and nor does a refused one.
-- A request is refused only if no series of edits could meet it without canceling picks or breaking
-  up a bundle on the way.
-- A refusal lists just the lines whose picks would be canceled by one way of meeting the request.
-  No way of matching the lines would list fewer, or give an accepted request fewer edits.
-- With `--nearest`, only a request that would have been refused is decided any differently.
-- A partial order holds every requested unit of each loose SKU. Its other loose units are picked, and
-  are just those listed to come back. For each SKU among components, added up over all bundles, it holds
-  the requested units plus those listed, and no more are listed than are picked. It has at least the
-  requested quantity of each SKU's bundles.
-- The writer never panics or loops forever in deciding a request, and never panics in writing its
-  records, so one order can't stop the others that way. This leaves out running out of memory or
-  stack, though its recursion only goes from a bundle to its components.
-- Two orders are taken to hold the same goods just when each item, and each bundle with its
-  components, is in one as often as in the other.
-- No saved amendment leaves its order with both fewer bundle lines and more loose item lines of a SKU.
-- A run exits with 3 just when its step of saving fails, and with 0, 1 or 5 if that step works. With
-  `--out`, it skips that step only if it exits with 2 or 4. What the step leaves in the file is only tested.
+**Proved,** for every order and request
 
-The proofs stop at the edits. They take an edit to do what `edited` in src/edits.stet says, and to be
-allowed when `is_allowed` says so. That the warehouse reads the records that way is checked or tested.
+The proofs cover the work from the decoded request to the edits, which are the insertions, deletions and
+new quantities that the records spell. They take the current order and its picks as they were read.
+Reading the file, spelling the records and printing the report are only tested.
+
+Your request
+- Both writers get just your lines above 0, in your sequence, with your SKUs and quantities, and each
+  component in its own bundle.
+- A request with a component above 0 under a bundle at 0 reaches neither writer.
+
+Amendments
+- An accepted amendment's edits, made one after another, give exactly the requested items and quantities,
+  with each component in the requested bundle. No other way of matching the lines takes fewer edits.
+- No edit cancels a picked unit or moves it to another line, with or without `--nearest`.
+- No edit leaves a component without its bundle or puts it under another, with or without `--nearest`.
+- An unchanged order gets no records. Two orders count as the same just when each item, and each bundle
+  with its components, is in one as often as in the other.
+- No saved amendment leaves its order with both fewer bundle lines and more loose item lines of a SKU.
+
+Refusals
+- A request is refused only if no series of edits could meet it without canceling picks or breaking
+  up a bundle on the way. Its order then gets no records.
+- A refusal lists just the lines whose picks would be canceled by one way of meeting the request.
+  No other way of matching the lines would list fewer.
+
+With `--nearest`
+- Only a request that would have been refused is decided any differently.
+- A partial order holds every requested unit of each loose SKU. Any other loose units are picked, and
+  are just those listed to come back.
+- It holds the requested units of each component's SKU, plus those listed to come back, and no more are
+  listed than are picked. This is proved of the total over all bundles, and only tested for each bundle.
+- It has at least the requested quantity of each SKU's bundles.
+
+The run
+- Deciding a request always ends. Neither that nor writing its records can crash, short of running out
+  of memory or stack. This doesn't cover the old Python programs.
+- The exit code is 3 just when saving the records fails, and 0, 1 or 5 if it works. With `--out`, saving
+  is skipped only on exit code 2 or 4, or for `--help`. What saving leaves in the file is only tested.
+
+The proofs take an edit to do what `edited` in src/edits.stet says, and to be allowed when `is_allowed`
+says so. That the warehouse's reader agrees is checked or tested, as below.
 
 **Checked on every run,** before anything is saved. It's proved that no order skips this.
-- The old reader, given the records that are to be saved, reaches the same lines with no picks
-  canceled. For an accepted request, the old writer's records give the same goods. For a partial one,
-  those lines are the nearest order.
+- The old reader, given the records that are to be saved, reaches just the lines that the new writer
+  meant, with no picks canceled. For a partial order, those lines are the nearest order.
+- For an accepted request, the old writer's records give the same goods.
 
 **Only tested**
-- Decoding the JSON, and reading the current order from it, picks included. Both writers and the old
-  reader start from what was read, so the check above wouldn't notice a mistake there.
+- Decoding the JSON, and reading each order's id, current lines and picks from it. Both writers and the
+  old reader start from what was read, so the check above wouldn't notice a mistake there.
+- That a valid file isn't rejected as wrong input.
 - That a request with lines at 0 gets the same report, records and exit code as one with them left out,
   that they don't count toward the 999, and that no record spells a quantity of 0.
-- That no records delete a bundle and insert a loose item of its SKU, which order and SKU the message
-  names, and that no valid request is rejected for it.
+- That no records delete a bundle and insert a loose item of its SKU, and that the message for such a
+  request names the right order and SKU.
 - That a partial order is the nearest one: which SKUs get their requested lines, which lines give up or
   take units, how bundles are paired, and that each bundle has its own requested components and returns.
   These are compared with a model that tries every pairing.
@@ -140,7 +153,7 @@ allowed when `is_allowed` says so. That the warehouse reads the records that way
 - That a crash leaves the records file either as it was or complete, and that the exit code says which
   when a call of the disk fails.
 
-An order of 999 lines that all have one SKU takes up to a second or two, with `--nearest` too. A file
+An order of 999 lines that all have one SKU takes up to about two seconds, or five with `--nearest`. A file
 of 100,000 six-line orders takes up to a minute, and about 600 MB, or 800 MB if half are partial.
 
 ## The code
