@@ -74,6 +74,30 @@ test "bad input saves nothing" with scenarios {
   })
 }
 
+const help = """
+  usage: amend [options] REQUESTS
+  Works out the records that amend each order, and compares them with the old writer's.
+    REQUESTS    a JSON file of orders and what's requested, or - for standard input
+    --out FILE  save the records for the warehouse here
+    --nearest   in place of refusing a request, get as near to it as the picks allow
+    -h, --help
+
+  """
+
+test "help saves nothing, so it exits with 2 if any argument is --out" with scenarios {
+  with_tool(() => {
+    for args in ["in --help --out records", "--out=records -h", "-h --out", "-h -- --out=x"] {
+      expect run_command(args) == CommandResult { exit_code: 2, stdout: help }
+    }
+
+    for args in ["in --help", "-h", "--help --output", "--help ./--out"] {
+      expect run_command(args) == CommandResult { exit_code: 0, stdout: help }
+    }
+
+    expect read_file("records") == "earlier\n"
+  })
+}
+
 // A bundle as the warehouse holds it, and as it's requested with and without its components.
 const held_kit = `
   {"sku": "KIT", "quantity": 2, "components":
