@@ -4,6 +4,7 @@
 import cli
 import io
 import system
+import tasks
 import ./comparison { Comparison, Request }
 import ./input
 import ./order { loosens_a_bundle }
@@ -124,13 +125,25 @@ fn report_error(exit_code: u8, message: Str) -> u8 {
   io.report(exit_code, "amend: {system.unquoted_line(message)}")
 }
 
+// True if the options had no --out, or they weren't read and no argument could be one.
+spec fn had_no_out() -> Bool {
+  if cli.read<Options>(_, _, _, _, _) returned _ {
+    every cli.read<Options>(_, _, _, _, _) returned options { options.out is none }
+  } else {
+    any Env.args() returned args {
+      every arg in args { arg != "--out" and not arg.starts_with("--out=") }
+    }
+  }
+}
+
 fn main() -> u8 {
   // The exit code says whether the records were saved.
   claim if save_records returned _ { result is 0 | 1 | 5 }
   claim (result == 3) == (save_records failed _)
-  claim result is 2 | 4
-    or save_records called
-    or not any cli.read<Options>(_, _, _, _, _) returned options { options.out is not none }
+  claim result is 2 | 4 or save_records called or had_no_out()
+
+  // No exit gets around those claims.
+  claim tasks.Exit.quit never called
 
   options = cli.read<Options>("amend") catch e { return cli.report(e) }
   run(options) catch failure {

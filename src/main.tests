@@ -98,6 +98,31 @@ test "help saves nothing, so it exits with 2 if any argument is --out" with scen
   })
 }
 
+table Argument | word: Str {
+  requests     | "in"
+  nearest      | "--nearest"
+  long_help    | "--help"
+  short_help   | "-h"
+  version      | "--version"
+  bare_out     | "--out"
+  other_out    | "--out=other"
+  last_option  | "--"
+}
+
+type Arguments = List<Argument> where it.size <= 4
+
+test "whatever a script passes on, it never sends the earlier records" (
+  passed: Arguments,
+  is_joined: Bool,
+) with scenarios {
+  out = if is_joined { "--out=records" } else { "--out records" }
+  with_tool(() => {
+    ran = run_command("{passed.map(argument => argument.word).join(" ")} {out}".trim())
+    is_sent = ran.exit_code is 0 | 1 | 5
+    expect read_file("records") == if is_sent { example_records } else { "earlier\n" }
+  })
+}
+
 // A bundle as the warehouse holds it, and as it's requested with and without its components.
 const held_kit = `
   {"sku": "KIT", "quantity": 2, "components":
