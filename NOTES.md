@@ -19,8 +19,9 @@
    every accepted order.
 7. No run replaces a bundle with a new loose line of the same SKU.
 8. When a run exits with 0 or 1, the records haven't replaced the report or been mixed with it.
-9. After exit code 0, 1 or 5, my `--out` file holds just this run's records. After 2, 3 or 4, the run
-   hasn't changed it. This covers only an ordinary file that nothing else writes to.
+9. After exit code 0, 1 or 5, my `--out` file holds just this run's records, with no exception for help.
+   After 2, 3 or 4, the run hasn't changed it. This covers only an ordinary file that nothing else
+   writes to.
 10. A partial order holds every unit that I requested. Its only other units are already picked, and
     are just those listed to come back.
 11. No record of a partial order goes out until the old reader has reached the nearest order from them.
@@ -65,7 +66,6 @@
 - If the disk fails once the new records are in `--out`, as their folder is synced, they count as saved.
   The run goes on, and warns that a power cut could undo the save. If the file can't even be read
   back then, the run can't tell that it was replaced, and exits with 3.
-- `--help` exits with 0 and saves nothing, even beside `--out`.
 - A run that's killed as it saves may leave a hidden, partial `.FILE.….saving~` beside the records.
 - Each call of the old writer or reader gets 60 seconds, and the run fails if one takes longer.
 

@@ -30,7 +30,7 @@ lead to the same place as standard output, where the report goes, unless that's 
 |-|-|
 | 0 | Every request was accepted. |
 | 1 | Some were refused, as in the example, or partial. The records of all but the refused ones were saved. |
-| 2 | The command line or the input is wrong. Nothing was saved. |
+| 2 | The command line or the input is wrong, or help was asked for beside `--out`. Nothing was saved. |
 | 3 | The records couldn't be saved. |
 | 4 | The old programs disagreed with the new writer, crashed or didn't answer. Nothing was saved. |
 | 5 | The report couldn't be printed. Any records were saved, and some requests may have been refused or partial. |
@@ -40,7 +40,10 @@ lead to the same place as standard output, where the report goes, unless that's 
 just this run's records. After 2, 3 or 4 it's as it was, so it may hold records that you've already sent.
 That promise covers only an ordinary file that nothing else writes to. `--out` may also be a pipe, or
 where standard error goes, but a pipe keeps what it took before a failure, and an error message can
-land among the records. `--help` exits with 0 and saves nothing, even beside `--out`.
+land among the records.
+
+`--help` and `-h` print the help and save nothing. They exit with 2 if any argument is `--out` or begins
+with `--out=`, and otherwise with 0.
 
 ## Getting as near as the picks allow
 With `--nearest`, a request that would be refused is **partial**, and gets records for the nearest order.
@@ -122,7 +125,7 @@ The run
 - Deciding a request always ends. Neither that nor writing its records can crash, short of running out
   of memory or stack. This doesn't cover the old Python programs.
 - The exit code is 3 just when saving the records fails, and 0, 1 or 5 if it works. With `--out`, saving
-  is skipped only on exit code 2 or 4, or for `--help`. What saving leaves in the file is only tested.
+  is skipped only on exit code 2 or 4, even for `--help`. What saving leaves in the file is only tested.
 
 The proofs take an edit to do what `edited` in src/edits.stet says, and to be allowed when `is_allowed`
 says so. That the warehouse's reader agrees is checked or tested, as below.

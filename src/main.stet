@@ -145,7 +145,14 @@ fn main() -> u8 {
   // No exit gets around those claims.
   claim tasks.Exit.quit never called
 
-  options = cli.read<Options>("amend") catch e { return cli.report(e) }
+  options = cli.read<Options>("amend", prints_help: false) catch e {
+    exit_code = cli.report(e)
+
+    // After 0, a script would send the records that an earlier run left in its file.
+    has_out = Env.args().any(arg => arg == "--out" or arg.starts_with("--out="))
+    return if has_out { 2 } else { exit_code }
+  }
+
   run(options) catch failure {
     match failure {
       :bad_input(message) => report_error(2, message)

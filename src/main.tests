@@ -116,10 +116,16 @@ test "whatever a script passes on, it never sends the earlier records" (
   is_joined: Bool,
 ) with scenarios {
   out = if is_joined { "--out=records" } else { "--out records" }
+  partial = if passed.has(:nearest) {
+    "A101        0001Q001LTEA                 000003\n"
+  } else {
+    ""
+  }
+
   with_tool(() => {
     ran = run_command("{passed.map(argument => argument.word).join(" ")} {out}".trim())
     is_sent = ran.exit_code is 0 | 1 | 5
-    expect read_file("records") == if is_sent { example_records } else { "earlier\n" }
+    expect read_file("records") == if is_sent { example_records + partial } else { "earlier\n" }
   })
 }
 

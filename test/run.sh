@@ -85,3 +85,6 @@ fi
 
 expect_exit 0 "$PROGRAM" --help
 expect_text out usage
+
+expect_exit 2 "$PROGRAM" --help --out records.txt
+expect_text out usage
