@@ -31,6 +31,12 @@ diff "$example/report.txt" out
 expect_exit 2 "$PROGRAM" - --out requests.json < requests.json
 diff "$example/requests.json" requests.json
 
+{ echo '# export'; cat requests.json; } > headed.json
+cp headed.json in.json
+expect_exit 2 sh -c '{ read -r header; "$PROGRAM" - --out in.json; } < in.json'
+expect_text err '--out is the file of requests'
+diff headed.json in.json
+
 # However the requests arrive, and whatever --out calls their file, they're never replaced. Any
 # other file is, even one of the same size.
 ln -s requests.json symbolic
