@@ -56,9 +56,8 @@
   what the old writer is given. So a bundle at 0 beside a new loose item of its SKU is still wrong input.
 - A bundle at 0 with a component above 0 rejects its file whole, with or without `--nearest`. The message
   names the order, its first such bundle, and that bundle's first such component.
-- `--out` replaces its file, even with nothing if there are no records. It can't be the input file,
-  or a file with the same bytes as the input. Requests that were changed on their way through a pipe
-  can't be traced to their file, so that one isn't protected.
+- `--out` replaces its file, even with nothing if there are no records. It can't be the input file under
+  any name or link, however much of it was already read, or a file with the same bytes as the input.
 - `--out` may be a pipe, or where standard error goes.
 - `--out` is compared with standard output before the requests are read. /dev/tty counts as standard
   output whenever that's a terminal, and any name or link for /dev/null counts as /dev/null. If

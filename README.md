@@ -26,6 +26,10 @@ That saves the records in records.txt, and prints [a report](example/report.txt)
 Without `--out`, it only reports. `-` reads the requests from standard input. `--out` can't
 lead to the same place as standard output, where the report goes, unless that's /dev/null.
 
+Nor can it be the file of requests, under any name or link, even if that's standard input and some of it
+was already read. But **`--out` can replace requests that were changed on their way through a pipe,** as
+in `sed s/A100/Z100/ in.json | amend - --out in.json`, since those can't be traced to their file.
+
 | Exit code | Meaning |
 |-|-|
 | 0 | Every request was accepted. |

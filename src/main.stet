@@ -20,6 +20,7 @@ data Options {
 Options is cli.Cli { requests as "REQUESTS", out as "--out FILE" }
 
 const some_unmet: u8 = 1
+const out_is_source = "--out is the file of requests"
 
 type Failure = bad_input(Text) | comparison_failed(Text) | save_failed(Text) | report_lost(Text)
 
@@ -44,11 +45,16 @@ fn read_requests(options: Options) -> List<Request> {
       fail Failure.bad_input("--out is where the report goes")
     }
 
+    // This comes first, since what's left of standard input may not be JSON at all.
     from = options.requests.path()
+    if options.out is some(out) and is_redirected_source(out.path(), from) {
+      fail Failure.bad_input(out_is_source)
+    }
+
     source = io.reader_or_stdin(from).read_all()
     requests = input.parse_requests(source) catch e { fail Failure.bad_input(e.message) }
     if options.out is some(out) and is_source(out.path(), from, source) {
-      fail Failure.bad_input("--out is the file of requests")
+      fail Failure.bad_input(out_is_source)
     }
 
     requests
@@ -66,6 +72,12 @@ fn is_report_place(path: Path) -> Bool {
 }
 
 fn is_null(path: Path) -> Bool { io.is_same_file(path, "/dev/null") }
+
+// True if the requests are to come from standard input, and `path` is the ordinary file behind it.
+fn is_redirected_source(path: Path, from: Path?) -> Bool {
+  if from is some(named) and not io.is_same_file(named, path) { return false }
+  io.stat(path) is some(stat) and stat.kind == :file and io.is_same_file(path, "/dev/stdin")
+}
 
 // True if `path` is the file that `contents` were read from. What comes through a pipe has no path
 // to compare, so a file with just those bytes counts too.
