@@ -556,8 +556,8 @@ test "bundles are paired for the fewest units to come back" with scenarios {
         P1          0002Q001BKIT                 000002
         P1          0003I004CPEN                 000002
         P1          0004Q006CMUG                 000001
-        To come back: MUG x2 from bundle KIT
-        To come back: MUG x1 from bundle KIT
+        To come back: MUG x2 from bundle KIT at line 1 of the amended order
+        To come back: MUG x1 from bundle KIT at line 5 of the amended order
         New writer: 4 records, 0 picked units canceled
         Old writer: 10 records, 7 picked units canceled
         Final orders: different
@@ -566,13 +566,64 @@ test "bundles are paired for the fewest units to come back" with scenarios {
           Only with the old writer: KIT x2 (MUG x4, PEN x2, TEA x1)
 
       Order P2: partial
-        To come back: MUG x2 from bundle KIT
+        To come back: MUG x2 from bundle KIT at line 1 of the amended order
         New writer: 0 records, 0 picked units canceled
         Old writer: 6 records, 2 picked units canceled
         Final orders: different
           Only with the new writer: KIT x1 (MUG x2)
 
       2 orders: 0 amended, 0 unchanged, 2 partial, 0 refused
+
+      """)
+  })
+}
+
+test "a return gives its bundle's line just if the amended order has several of that SKU"
+    with scenarios {
+  entries = [
+    entry_json("R1", "JAM:1 TV:1 *KIT:1 +MUG:2/2 *KIT:1 +MUG:2/1", "*KIT:1 +MUG:2"),
+    entry_json("R2", "*KIT:1 +MUG:2 *KIT:1 +MUG:2/2 KIT:1/1", "KIT:1"),
+    entry_json(
+      "R3",
+      "*KIT:1 +MUG:3/3 *BOX:1 +CUP:2/2",
+      "*KIT:1 +PEN:1 *KIT:1 +MUG:2 *BOX:1 +CUP:1",
+    ),
+  ]
+  with_tool(() => {
+    expect_nearest(entries, 1, """
+      Order R1: partial
+        R1          0001D002LTV                  000001
+        R1          0002D001LJAM                 000001
+        R1          0003Q004CMUG                 000001
+        To come back: MUG x1 from bundle KIT at line 3 of the amended order
+        New writer: 3 records, 0 picked units canceled
+        Old writer: 8 records, 3 picked units canceled
+        Final orders: different
+          Only with the new writer: KIT x1 (MUG x1)
+
+      Order R2: partial
+        R2          0001D002CMUG                 000002
+        R2          0002D001BKIT                 000001
+        To come back: MUG x2 from bundle KIT
+        New writer: 2 records, 0 picked units canceled
+        Old writer: 6 records, 3 picked units canceled
+        Final orders: different
+          Only with the new writer: KIT x1 (MUG x2)
+
+      Order R3: partial
+        R3          0001I001BKIT                 000001
+        R3          0002I002CPEN                 000001
+        To come back: MUG x1 from bundle KIT at line 3 of the amended order
+        To come back: CUP x1 from bundle BOX
+        New writer: 2 records, 0 picked units canceled
+        Old writer: 10 records, 5 picked units canceled
+        Final orders: different
+          Only with the new writer: BOX x1 (CUP x2)
+          Only with the new writer: KIT x1 (MUG x3)
+          Only with the old writer: BOX x1 (CUP x1)
+          Only with the old writer: KIT x1 (MUG x2)
+
+      3 orders: 0 amended, 0 unchanged, 3 partial, 0 refused
 
       """)
   })
