@@ -3,7 +3,7 @@
 import random
 import ./amendment { decide, decide_nearest }
 import ./order { Line, Order }
-import ./samples { Entries, blocks, generated_order, order_of, returns_text }
+import ./samples { Entries, blocks, drawn_order, generated_order, returns_text }
 
 // One way for part of an order to end up. Each of the `goods` is an item or a whole bundle.
 data Outcome {
@@ -180,26 +180,6 @@ test "the nearest order is one that trying every pairing finds, and is final" (
   requested: Entries,
 ) {
   expect_nearest(generated_order(current, true), generated_order(requested, false))
-}
-
-fn drawn_line(edit rng: random.Rng, has_picks: Bool) -> Text {
-  quantity = 1 + rng.below(5)
-  picked = if has_picks and rng.below(2) == 0 { 1 + rng.below(quantity) } else { 0 }
-  "{skus[rng.below(2)]}:{quantity}/{picked}"
-}
-
-fn drawn_order(edit rng: random.Rng, has_picks: Bool) -> Order {
-  var words = List<Text>()
-  for _ in 0..rng.below(7) {
-    if rng.below(3) == 0 {
-      words.push(drawn_line(edit rng, has_picks))
-    } else {
-      words.push("*a:{1 + rng.below(2)}")
-      for _ in 0..rng.below(4) { words.push("+" + drawn_line(edit rng, has_picks)) }
-    }
-  }
-
-  order_of(words.join(" "))
 }
 
 test "and so it is when many bundles share a SKU" (seed: u64) {

@@ -1,5 +1,7 @@
+import random
 import ./comparison { Request }
-import ./samples { order_of }
+import ./order { Line }
+import ./samples { Entries, Name, drawn_order, generated_order, order_of }
 
 fn report(current: Str, requested: Str) -> Text {
   text([
@@ -64,4 +66,69 @@ test "a partial order shows its records, and then what's to come back" {
     1 order: 0 amended, 0 unchanged, 1 partial, 0 refused
 
     """
+}
+
+// A bundle as someone who takes returns from it sees it. Units and picks are by SKU.
+data Shelved { line: Int, head: Goods, units: Map<Text, Int>, picks: Map<Text, Int> }
+
+fn shelved(lines: [Line]) -> List<Shelved> {
+  nothing = Map.of(Name.all, sku => (Text(sku.name), 0))
+  var bundles = List<Shelved>()
+  for at, line in lines {
+    if line.goods.kind == :bundle {
+      bundles.push(Shelved { line: at + 1, head: line.goods, units: nothing, picks: nothing })
+    } else if line.goods.kind == :component {
+      edit bundle = bundles[bundles.size - 1]
+      bundle.units.get_or_insert(line.goods.sku, 0) += line.goods.quantity
+      bundle.picks.get_or_insert(line.goods.sku, 0) += line.picked
+    }
+  }
+
+  bundles
+}
+
+// Does what a return's words say, and knows nothing else about it.
+fn take_return(edit bundles: List<Shelved>, words: [Str]) {
+  [sku, count, "from", "bundle", name, ..] = words else return
+  units = count.trim_prefix("x").to_int() else panic("a return has a count")
+  line = words.get(7)?.to_int()
+  expect (line is not none) == (bundles.count(bundle => bundle.head.sku == name) > 1)
+
+  edit named = bundles.first_where(bundle => {
+    bundle.head.sku == name and (line is none or line == bundle.line)
+  }) else panic("the return names no bundle")
+
+  expect 0 < units <= (named.picks.get(sku) else 0)
+  named.picks.get_or_insert(sku, 0) -= units
+  named.units.get_or_insert(sku, 0) -= units
+}
+
+fn expect_returns_leave_request(current: Order, requested: Order) {
+  compared = Comparison.of(Request { id: "A1", current, requested }, allows_partial: true)
+  var bundles = shelved(compared.new_writer.final.lines)
+  for line in text([compared], allows_partial: true).lines() {
+    if line.strip_prefix("  To come back: ") is some(back) {
+      take_return(edit bundles, back.words().list())
+    }
+  }
+
+  for wanted in shelved(requested.lines) {
+    at = bundles.find_where(bundle => bundle.head == wanted.head and bundle.units == wanted.units)
+      else panic("a requested bundle was spoiled")
+    _ = bundles.remove(at)
+  }
+
+  expect bundles.all(unwanted => unwanted.units.all((_, units) => units == 0))
+}
+
+test "taking the returns from where the report says leaves just the requested components" (
+  current: Entries,
+  requested: Entries,
+  seed: u64,
+) {
+  expect_returns_leave_request(generated_order(current, true), generated_order(requested, false))
+
+  var rng = random.new(seed)
+  crowded = drawn_order(edit rng, true)
+  expect_returns_leave_request(crowded, drawn_order(edit rng, false))
 }

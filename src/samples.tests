@@ -1,4 +1,5 @@
 // Short ways to write orders in tests.
+import random
 import ./nearest { Return }
 import ./order { Goods, Kind, Line, Order }
 import ./plan { Change }
@@ -124,6 +125,27 @@ pub fn generated_order(entries: [Entry], has_picks: Bool) -> Order {
 
 fn Unit.word(self, has_picks: Bool) -> Text {
   "{@name.name}:{@quantity}/{if has_picks { @picked() } else { 0 }}"
+}
+
+fn drawn_line(edit rng: random.Rng, has_picks: Bool) -> Text {
+  quantity = 1 + rng.below(5)
+  picked = if has_picks and rng.below(2) == 0 { 1 + rng.below(quantity) } else { 0 }
+  "{Name.all[rng.below(2)].name}:{quantity}/{picked}"
+}
+
+// Most of these orders have several bundles of one SKU.
+pub fn drawn_order(edit rng: random.Rng, has_picks: Bool) -> Order {
+  var words = List<Text>()
+  for _ in 0..rng.below(7) {
+    if rng.below(3) == 0 {
+      words.push(drawn_line(edit rng, has_picks))
+    } else {
+      words.push("*a:{1 + rng.below(2)}")
+      for _ in 0..rng.below(4) { words.push("+" + drawn_line(edit rng, has_picks)) }
+    }
+  }
+
+  order_of(words.join(" "))
 }
 
 // The same order as `generated_order` gives, as a list in the file of requests.
