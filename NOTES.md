@@ -28,6 +28,8 @@
 12. Once a partial order's records have been applied, the same request gets no more records.
 13. A line that I request at 0 adds nothing to the order, and no record has a quantity of 0.
 14. A request with no 0 in it gets the same records as before 0 was allowed.
+15. Each return from a bundle points to just one bundle in the amended order, and that bundle holds those
+    picked units.
 
 ## Other rules
 - The record layout is the one in legacy/records.py, and its field widths are the program's only limits.

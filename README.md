@@ -65,6 +65,14 @@ partial orders too. One makes the exit code 1, even if it has no records. A requ
 its nearest order would pass 999 lines, or 999,999 on a line. [NOTES.md](NOTES.md#the-nearest-order) has
 the rules for repeated SKUs and for bundles.
 
+A return from a bundle names that bundle. If the order has more than one bundle of that SKU once this
+run's records have been applied, picked or not, it also gives the position of the bundle's own line then:
+
+      To come back: MUG x1 from bundle KIT at line 3 of the amended order
+
+**A bundle that's kept only for its picks keeps its quantity.** Canceling KIT x5, with one MUG picked,
+leaves KIT x5 (MUG x1), and only the mug is listed to come back.
+
 Where one SKU is both a bundle and a loose item, a request that you send again after a partial order may
 be wrong input. The partial order can keep a picked bundle and delete a loose line, so that the same
 request now has fewer bundle lines and more loose lines (see below). Its whole file then exits with 2,

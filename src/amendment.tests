@@ -149,7 +149,7 @@ test "a request that would be refused gets the nearest order" {
   expect nearest_decision("TEA:5/3 JAM:1 TV:1", "TEA:2 JAM:4") is :partial(partial)
     and partial.amendment.final.lines == lines("TEA:3/3 JAM:4")
     and partial.amendment.edits.size == 3
-    and returns_text(partial.returns) == "TEA:1"
+    and returns_text(partial.returns, partial.amendment.final.lines) == "TEA:1"
 }
 
 test "the nearest order's lines aren't matched afresh, though that would save a record" {

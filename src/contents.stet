@@ -74,7 +74,7 @@ pub fn Order.loosened_bundle(self, requested: Order) -> Sku? {
   found.goods.sku
 }
 
-fn Order.count(self, sku: Str, kind: Kind) -> Int {
+pub fn Order.count(self, sku: Str, kind: Kind) -> Int {
   @lines.count(line => line.goods.kind == kind and line.goods.sku == sku)
 }
 

@@ -211,8 +211,9 @@ pub fn plan_of(rows: [Row]) -> List<Change>? {
   changes
 }
 
-// Picked units that weren't requested. `bundle` is none for a loose item.
-pub data Return { sku: Sku, bundle: Sku?, units: Int }
+// Picked units that weren't requested. `bundle` is the index of their bundle's own line in the
+// nearest order, or none for a loose item.
+pub data Return { sku: Sku, bundle: Int?, units: Int }
 
 pub spec fn units_back(listed: [Return], sku: Str, kind: Kind) -> Int {
   listed.sum(back => if back.sku == sku and (back.bundle is none) == (kind == :item) {
@@ -233,7 +234,7 @@ pub fn returns_of(rows: [Row]) -> List<Return> {
 
     prove is_safe_row(rows, at)
     if row.to_come_back > 0 {
-      bundle = row.pile.bundle.map(head => rows[head].pile.sku)
+      bundle = row.pile.bundle.map(head => rows[..head].count(above => above.quantity > 0))
       listed.push(Return { sku: row.pile.sku, bundle, units: row.to_come_back })
     }
   }

@@ -10,7 +10,9 @@ fn plan_for(current: Str, requested: Str) -> Text? {
 }
 
 fn returns_for(current: Str, requested: Str) -> Text {
-  returns_text(returns_of(rows_for(current, requested)))
+  rows = rows_for(current, requested)
+  changes = plan_of(rows) else panic("these orders are far from the limits")
+  returns_text(returns_of(rows), plan.outcome(changes))
 }
 
 test "a SKU goes no lower than its picks, and the others get their requested lines" {

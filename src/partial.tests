@@ -163,7 +163,7 @@ fn expect_nearest(current: Order, requested: Order) {
 
   expect outcomes.has(Outcome {
     goods: goods.sorted(),
-    returns: partial.returns.map(back => returns_text([back])).sorted(),
+    returns: partial.returns.map(back => returns_text([back], final.lines)).sorted(),
     units_back: partial.returns.sum(back => back.units),
     records: partial.amendment.edits.size,
     is_as_requested: false,

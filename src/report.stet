@@ -33,7 +33,8 @@ pub fn text(comparisons: [Comparison], allows_partial: Bool = false) -> Text {
 fn details(compared: Comparison) -> List<Text> {
   var lines = match compared.decision {
     :accepted(_) => copy compared.new_writer.records
-    :partial(partial) => compared.new_writer.records + returns_text(partial.returns)
+    :partial(partial) =>
+      compared.new_writer.records + returns_text(partial.returns, partial.amendment.final)
     :refused(refusals) => refusals.map(refusal => refusal_text(compared.request.current, refusal))
   }
 
@@ -43,12 +44,18 @@ fn details(compared: Comparison) -> List<Text> {
   lines
 }
 
-fn returns_text(returns: [Return]) -> List<Text> {
+fn returns_text(returns: [Return], amended: Order) -> List<Text> {
   if returns.is_empty() { return ["Nothing to come back"] }
   returns.map(back => {
-    place = if back.bundle is some(bundle) { " from bundle {bundle}" } else { "" }
+    place = if back.bundle is some(index) { " from {bundle_text(amended, index)}" } else { "" }
     "To come back: {back.sku} x{back.units}{place}"
   })
+}
+
+fn bundle_text(amended: Order, index: Int) -> Text {
+  sku = amended.lines[index].goods.sku
+  if amended.count(sku, :bundle) == 1 { return "bundle {sku}" }
+  "bundle {sku} at line {index + 1} of the amended order"
 }
 
 fn refusal_text(current: Order, refusal: Refusal) -> Text {

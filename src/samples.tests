@@ -82,10 +82,10 @@ pub fn plan_text(changes: [Change]) -> Text {
 }
 
 // Writes what's to come back as in "TEA:1 KIT.MUG:2".
-pub fn returns_text(returns: [Return]) -> Text {
+pub fn returns_text(returns: [Return], amended: [Line]) -> Text {
   words = returns.map(back => {
-    if back.bundle is some(bundle) {
-      "{bundle}.{back.sku}:{back.units}"
+    if back.bundle is some(index) {
+      "{amended[index].goods.sku}.{back.sku}:{back.units}"
     } else {
       "{back.sku}:{back.units}"
     }
