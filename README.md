@@ -132,6 +132,8 @@ With `--nearest`
 - It holds the requested units of each component's SKU, plus those listed to come back, and no more are
   listed than are picked. This is proved of the total over all bundles, and only tested for each bundle.
 - It has at least the requested quantity of each SKU's bundles.
+- Each return from a bundle is tied to one bundle's own line in the amended order, and that bundle holds
+  that many picked units of its SKU. Putting that into the report's words is only tested.
 
 The run
 - Deciding a request always ends. Neither that nor writing its records can crash, short of running out
@@ -158,6 +160,8 @@ says so. That the warehouse's reader agrees is checked or tested, as below.
 - That a partial order is the nearest one: which SKUs get their requested lines, which lines give up or
   take units, how bundles are paired, and that each bundle has its own requested components and returns.
   These are compared with a model that tries every pairing.
+- That a return gives its bundle's line just when several have that SKU, and that taking the returns from
+  where the report says leaves each requested bundle with just its requested units.
 - That `--nearest` refuses only at the limits, and that once a partial order's records have been applied,
   the same request gets no more.
 - That the old reader takes an edit with no picks canceled just when it's allowed.

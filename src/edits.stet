@@ -33,6 +33,15 @@ spec fn is_component_of(lines: [Line], component: Int, bundle: Int) -> Bool {
     and every at in bundle + 1..component + 1 { lines[at].goods.kind == :component }
 }
 
+// The picked units of a SKU in the bundle whose own line is at `bundle`.
+pub spec fn picks_in_bundle(lines: [Line], bundle: Int, sku: Str) -> Int {
+  claim result >= 0
+
+  last = lines.last() else return 0
+  is_counted = last.goods.sku == sku and is_component_of(lines, lines.size - 1, bundle)
+  picks_in_bundle(lines[..lines.size - 1], bundle, sku) + if is_counted { last.picked } else { 0 }
+}
+
 // Where the line at `at` is after an edit, unless that deletes it.
 spec fn shifted(at: Int, step: Edit) -> Int {
   match step.action {

@@ -1,8 +1,8 @@
 // Turns a plan that may cancel picks into the nearest one that doesn't.
-part proofs/nearest, proofs/piles
+part proofs/nearest, proofs/piles, proofs/returns
 
 import ./order { Goods, Kind, Line, Quantity, Sku, has_no_orphans, is_same_product, max_lines }
-import ./order { lines_of, picks_of, units_of }
+import ./order { lines_of, picks_in_bundle, picks_of, units_of }
 import ./plan { Change, is_nested, is_under, is_well_formed, lines_after, lines_before, lines_kept }
 
 // The lines whose picks count together: those of one SKU among the loose items, or in one bundle.
@@ -223,19 +223,31 @@ pub spec fn units_back(listed: [Return], sku: Str, kind: Kind) -> Int {
   })
 }
 
+// A return from a bundle points to a bundle's own line, and that bundle holds those picked units.
+pub spec fn is_in_its_bundle(back: Return, lines: [Line]) -> Bool {
+  index = back.bundle else return true
+  lines.get(index) is some(line)
+    and line.goods.kind == :bundle
+    and 0 < back.units <= picks_in_bundle(lines, index, back.sku)
+}
+
 pub fn returns_of(rows: [Row]) -> List<Return> {
-  proved require are_safe(rows)
+  proved require is_finished(rows)
   claim every sku: Text { lists_returns(result, rows, sku) }
+  claim every back in result { is_in_its_bundle(back, lines_left(rows)) }
   claim never panics
 
   var listed = List<Return>()
   for at, row in rows {
     invariant every sku: Text { lists_returns(listed, rows[..at], sku) }
+    invariant every back in listed { is_in_its_bundle(back, lines_left(rows)) }
 
     prove is_safe_row(rows, at)
     if row.to_come_back > 0 {
       bundle = row.pile.bundle.map(head => rows[..head].count(above => above.quantity > 0))
-      listed.push(Return { sku: row.pile.sku, bundle, units: row.to_come_back })
+      back = Return { sku: row.pile.sku, bundle, units: row.to_come_back }
+      proof return_is_in_its_bundle(rows, at, back)
+      listed.push(back)
     }
   }
 

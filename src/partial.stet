@@ -11,6 +11,8 @@ pub type Partial {
     is_near(@amendment.final.lines, @requested.lines, @returns, sku)
   }
 
+  claim every back in @returns { nearest.is_in_its_bundle(back, @amendment.final.lines) }
+
   // A loose item only takes the place of a bundle if the request has it so.
   claim if loosens_a_bundle(@amendment.current.lines, @amendment.final.lines) {
     loosens_a_bundle(@amendment.current.lines, @requested.lines)
