@@ -679,6 +679,7 @@ test "a nearest order that a record can't hold is refused" with scenarios {
 
       Order L2: refused
         Line 1, PIN: can't be lowered to 500000, with 700000 of 700000 picked
+        No nearest order: it would pass 999 lines, or 999999 on a line
         New writer: 0 records, 0 picked units canceled
         Old writer: 4 records, 700,000 picked units canceled
         Final orders: different
@@ -690,6 +691,31 @@ test "a nearest order that a record can't hold is refused" with scenarios {
       2 orders: 0 amended, 0 unchanged, 1 partial, 1 refused
 
       """)
+  })
+}
+
+test "only with --nearest does a refusal say, once, that there's no nearest order" with scenarios {
+  entries = [entry_json("T1", "PIN:700000/700000 TEA:2/1", "PIN:500000 PIN:500000")]
+  no_nearest = "  No nearest order: it would pass 999 lines, or 999999 on a line\n"
+  stdout = """
+    Order T1: refused
+      Line 1, PIN: can't be lowered to 500000, with 700000 of 700000 picked
+      Line 2, TEA: can't be removed, with 1 of 2 picked
+      No nearest order: it would pass 999 lines, or 999999 on a line
+      New writer: 0 records, 0 picked units canceled
+      Old writer: 4 records, 700,001 picked units canceled
+      Final orders: different
+        Only with the new writer: PIN x700000
+        Only with the new writer: TEA x2
+        Only with the old writer: PIN x500000
+        Only with the old writer: PIN x500000
+
+    1 order: 0 amended, 0 unchanged, 0 partial, 1 refused
+
+    """
+  with_tool(() => {
+    expect_nearest(entries, 1, stdout)
+    expect_report(entries, "", 1, stdout.replace(no_nearest, "").replace(" 0 partial,", ""))
   })
 }
 
