@@ -132,3 +132,32 @@ test "taking the returns from where the report says leaves just the requested co
   crowded = drawn_order(edit rng, true)
   expect_returns_leave_request(crowded, drawn_order(edit rng, false))
 }
+
+// Each is a current order and its request, whose nearest order is at a limit or just past it.
+table Edge       | current: Str                  | requested: Text                             | is_past: Bool {
+  most_lines     | "TEA:5/3"                     | "JAM:1 ".repeat(998)                        | false
+  too_many_lines | "TEA:5/3"                     | "JAM:1 ".repeat(999)                        | true
+  most_units     | "TEA:2/1 TEA:2/1 TEA:2/1"     | "TEA:999999 TEA:4"                          | false
+  too_many_units | "TEA:2/1 TEA:2/1 TEA:2/1"     | "TEA:999999 TEA:9"                          | true
+  in_a_bundle    | "*K:1 +M:700000/700000"       | "*K:1 +M:500000 +M:500000"                  | true
+  both_limits    | "M:700000/700000 A:1/1 B:1/1" | "M:500000 M:500000 " + "JAM:1 ".repeat(997) | true
+}
+
+test "whichever limit it met, a refusal under --nearest says so right after its refused changes" {
+  edge = each(Edge.all)
+  allows_partial = each(false, true)
+  request = Request {
+    id: "A1",
+    current: order_of(edge.current),
+    requested: order_of(edge.requested),
+  }
+
+  compared = Comparison.of(request, allows_partial)
+  lines = text([compared], allows_partial).lines()
+  no_nearest = "  No nearest order: it would pass 999 lines, or 999999 on a line"
+  is_explained = allows_partial and edge.is_past
+  expect lines.count(line => line == no_nearest) == Int(is_explained)
+  if is_explained {
+    expect compared.decision is :refused(refusals) and lines[1 + refusals.size] == no_nearest
+  }
+}
