@@ -62,8 +62,11 @@ return. If an order holds TEA 5 (3 picked), JAM 1 and TV 1, a request for TEA 2 
 
 The comparison follows, with the old writer given your original request, and the totals count the
 partial orders too. One makes the exit code 1, even if it has no records. A request is still refused if
-its nearest order would pass 999 lines, or 999,999 on a line. [NOTES.md](NOTES.md#the-nearest-order) has
-the rules for repeated SKUs and for bundles.
+its nearest order would pass 999 lines, or 999,999 on a line. Either way, this follows its refused changes:
+
+      No nearest order: it would pass 999 lines, or 999999 on a line
+
+[NOTES.md](NOTES.md#the-nearest-order) has the rules for repeated SKUs and for bundles.
 
 A return from a bundle names that bundle. If the order has more than one bundle of that SKU once this
 run's records have been applied, picked or not, it also gives the position of the bundle's own line then:
