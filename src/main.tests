@@ -671,7 +671,7 @@ test "a nearest order that a record can't hold is refused" with scenarios {
         L1          0001Q001LPIN                 999999
         Nothing to come back
         New writer: 1 record, 0 picked units canceled
-        Old writer: 3 records, 700,000 picked units canceled
+        Old writer: 3 records, 700000 picked units canceled
         Final orders: different
           Only with the new writer: PIN x999999
           Only with the old writer: PIN x399999
@@ -681,7 +681,7 @@ test "a nearest order that a record can't hold is refused" with scenarios {
         Line 1, PIN: can't be lowered to 500000, with 700000 of 700000 picked
         No nearest order: it would pass 999 lines, or 999999 on a line
         New writer: 0 records, 0 picked units canceled
-        Old writer: 4 records, 700,000 picked units canceled
+        Old writer: 4 records, 700000 picked units canceled
         Final orders: different
           Only with the new writer: JAM x1
           Only with the new writer: PIN x700000
@@ -703,7 +703,7 @@ test "only with --nearest does a refusal say, once, that there's no nearest orde
       Line 2, TEA: can't be removed, with 1 of 2 picked
       No nearest order: it would pass 999 lines, or 999999 on a line
       New writer: 0 records, 0 picked units canceled
-      Old writer: 4 records, 700,001 picked units canceled
+      Old writer: 4 records, 700001 picked units canceled
       Final orders: different
         Only with the new writer: PIN x700000
         Only with the new writer: TEA x2
@@ -716,6 +716,21 @@ test "only with --nearest does a refusal say, once, that there's no nearest orde
   with_tool(() => {
     expect_nearest(entries, 1, stdout)
     expect_report(entries, "", 1, stdout.replace(no_nearest, "").replace(" 0 partial,", ""))
+  })
+}
+
+test "thousands of canceled units have no separator" with scenarios {
+  with_tool(() => {
+    expect_report([entry_json("N1", "TEA:5000/3000", "TEA:4500")], "", 0, """
+      Order N1: amended
+        N1          0001Q001LTEA                 004500
+        New writer: 1 record, 0 picked units canceled
+        Old writer: 2 records, 3000 picked units canceled
+        Final orders: the same items and quantities
+
+      1 order: 1 amended, 0 unchanged, 0 refused
+
+      """)
   })
 }
 

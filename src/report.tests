@@ -161,3 +161,13 @@ test "whichever limit it met, a refusal under --nearest says so right after its 
     expect compared.decision is :refused(refusals) and lines[1 + refusals.size] == no_nearest
   }
 }
+
+test "thousands of orders or records have no separator" {
+  request = Request { id: "A1", current: order_of("TEA:1"), requested: order_of("TEA:2") }
+  expect text(List.filled(1200, Comparison.of(request)))
+    .ends_with("\n1200 orders: 1200 amended, 0 unchanged, 0 refused\n")
+
+  replaced = report("TEA:1 ".repeat(500), "JAM:1 ".repeat(500))
+  expect replaced.contains("New writer: 1000 records,")
+  expect replaced.contains("Old writer: 1000 records,")
+}
