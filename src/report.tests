@@ -171,3 +171,23 @@ test "thousands of orders or records have no separator" {
   expect replaced.contains("New writer: 1000 records,")
   expect replaced.contains("Old writer: 1000 records,")
 }
+
+type Thousands = Int where 1000 <= it <= 300_000
+
+test "whatever the sizes, no number in the report has a separator" (
+  units: Thousands,
+  allows_partial: Bool,
+) {
+  held = "TEA:{3 * units}/{2 * units}"
+  current = order_of("{held} *KIT:{units} +{held}")
+  request = Request { id: "A1", current, requested: order_of("TEA:{units} *KIT:{units}") }
+  orders = 1 + units % 2000
+  shown = text(List.filled(orders, Comparison.of(request, allows_partial)), allows_partial)
+  for at in 1..shown.size - 1 {
+    if shown[at] == ',' {
+      expect not (shown[at - 1].is_digit() and shown[at + 1].is_digit())
+    }
+  }
+
+  expect shown.contains(" {4 * units} picked units canceled") and shown.contains("\n{orders} order")
+}
