@@ -23,6 +23,8 @@ That saves the records in records.txt, and prints [a report](example/report.txt)
     Order A101: refused
       Line 1, TEA: can't be lowered to 2, with 3 of 5 picked
 
+No number in the report has a separator, so a long file's ends as in `1200 orders: 1200 amended, …`.
+
 Without `--out`, it only reports. `-` reads the requests from standard input. `--out` can't
 lead to the same place as standard output, where the report goes, unless that's /dev/null.
 

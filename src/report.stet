@@ -27,7 +27,7 @@ pub fn text(comparisons: [Comparison], allows_partial: Bool = false) -> Text {
     "{comparisons.count(compared => status(compared) == counted)} {counted.name}"
   })
 
-  output + "{comparisons.size.with_noun("order", "orders")}: {totals.join(", ")}\n"
+  output + "{count_text(comparisons.size, "order")}: {totals.join(", ")}\n"
 }
 
 fn details(compared: Comparison, allows_partial: Bool) -> List<Text> {
@@ -76,8 +76,8 @@ fn refusal_text(current: Order, refusal: Refusal) -> Text {
 }
 
 fn trial_text(trial: Trial) -> Text {
-  "{trial.records.size.with_noun("record", "records")}, "
-    + "{trial.canceled_picks.with_noun("picked unit", "picked units")} canceled"
+  "{count_text(trial.records.size, "record")}, "
+    + "{count_text(trial.canceled_picks, "picked unit")} canceled"
 }
 
 fn final_orders(by_new: Order, by_old: Order) -> List<Text> {
@@ -111,3 +111,6 @@ fn group_text(group: Group) -> Text {
 }
 
 fn goods_text(goods: Goods) -> Text { "{goods.sku} x{goods.quantity}" }
+
+// Scripts read these numbers, so this can't be `with_noun`, which puts commas in thousands.
+fn count_text(count: Int, noun: Str) -> Text { "{count} {noun}{if count == 1 { "" } else { "s" }}" }
