@@ -102,7 +102,8 @@ test "a file is wrong just if a loose item takes a bundle's place, and the first
   for at, sample in file {
     if sample.loosened() is some(sku) {
       expect problem_in(file_of(file))
-        == "order A{at}, requested: bundle {sku.name} needs its `components`"
+        == "order A{at}, requested: bundle {sku.name} would become a loose item. "
+          + "Give its `components`, or remove it in one run and add the item in the next"
       return
     }
   }

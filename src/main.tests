@@ -148,17 +148,17 @@ fn run_requests(requests: [Text], options: Str = "--out records") -> CommandResu
   run_command("- {options}", input: "[{requests.join(",")}]")
 }
 
-fn needs_components(id: Str, sku: Str) -> CommandResult {
+fn becomes_loose(id: Str, sku: Str) -> CommandResult {
   CommandResult {
     exit_code: 2,
-    stderr: "amend: order {id}, requested: bundle {sku} needs its `components`\n",
+    stderr: "amend: order {id}, requested: bundle {sku} would become a loose item. "
+      + "Give its `components`, or remove it in one run and add the item in the next\n",
   }
 }
 
 test "a bundle that's requested without its components is wrong input" with scenarios {
   with_tool(() => {
-    expect run_requests([request_json("K1", [held_kit], [loose_kit])])
-      == needs_components("K1", "KIT")
+    expect run_requests([request_json("K1", [held_kit], [loose_kit])]) == becomes_loose("K1", "KIT")
 
     // Null counts as missing, one of two bundles is enough, and picks make no difference.
     jam = request_json(
@@ -169,7 +169,7 @@ test "a bundle that's requested without its components is wrong input" with scen
     picked_kit = held_kit.replace(`"picked": 0`, `"picked": 2`)
     null_kit = `{"sku": "KIT", "quantity": 2, "components": null}`
     expect run_requests([jam, request_json("K2", [held_kit, picked_kit], [whole_kit, null_kit])])
-      == needs_components("K2", "KIT")
+      == becomes_loose("K2", "KIT")
 
     // The first such order is named, and the first such SKU in its request.
     box =
@@ -177,7 +177,7 @@ test "a bundle that's requested without its components is wrong input" with scen
     expect run_requests([
       request_json("K3", [box, held_kit], [loose_kit, `{"sku": "BOX", "quantity": 1}`]),
       request_json("K1", [held_kit], [loose_kit]),
-    ]) == needs_components("K3", "KIT")
+    ]) == becomes_loose("K3", "KIT")
 
     expect read_file("records") == "earlier\n"
   })
@@ -737,7 +737,7 @@ test "thousands of canceled units have no separator" with scenarios {
 test "with --nearest, wrong input is still wrong" with scenarios {
   with_tool(() => {
     expect run_requests([entry_json("K1", "*KIT:1 +MUG:1/1", "KIT:1")], "--nearest --out records")
-      == needs_components("K1", "KIT")
+      == becomes_loose("K1", "KIT")
     expect read_file("records") == "earlier\n"
   })
 }
@@ -751,7 +751,7 @@ test "if a SKU is both a bundle and a loose item, a request that's sent again ma
     expect read_file("records") == "K1          0001D004LKIT                 000001\n"
 
     again = entry_json("K1", "*KIT:1 +MUG:1/1 KIT:5/5", requested)
-    expect run_requests([again], "--nearest") == needs_components("K1", "KIT")
+    expect run_requests([again], "--nearest") == becomes_loose("K1", "KIT")
   })
 }
 
@@ -914,7 +914,7 @@ test "a line at 0 is neither a bundle that stays nor a loose item that takes its
     with scenarios {
   with_tool(() => {
     expect run_requests([entry_json("K1", "*KIT:1 +MUG:2", "*KIT:0 +MUG:0 KIT:1")])
-      == needs_components("K1", "KIT")
+      == becomes_loose("K1", "KIT")
     expect run_requests([entry_json("K2", "*KIT:1 +MUG:2", "KIT:0")]).exit_code == 0
     expect read_file("records") == """
       K2          0001D002CMUG                 000002
