@@ -69,7 +69,8 @@ pub fn parse_requests(source: [u8]) -> List<Request> {
 
     if request.current.loosened_bundle(request.requested) is some(sku) {
       fail InvalidInput {
-        message: "order {entry.order}, requested: bundle {sku} needs its `components`",
+        message: "order {entry.order}, requested: bundle {sku} would become a loose item. "
+          + "Give its `components`, or remove it in one run and add the item in the next",
       }
     }
 
