@@ -1,11 +1,7 @@
 # Notes
 
 ## Open questions
-- **What should a bundle at 0 mean, if one of its components is above 0?** The bundle isn't wanted and
-  the component is, but a component can't be without its bundle (rule 3). Dropping the component would
-  break rule 1, keeping the bundle would break rule 13, and a loose item isn't what was requested. So
-  that request is still wrong input, and its whole file waits. If the shop zeroes only the bundle's own
-  line when a customer drops a bundle, say so, and its components can go with it.
+None.
 
 ## Rules that always hold
 1. Applying an accepted amendment gives exactly the items and quantities that I requested.
