@@ -27,18 +27,8 @@ proof fn bundle_so_far(rows: [Row], head: Int, sku: Sku, end: Int) {
 
   decreases end
 
-  pile = Pile { sku, kind: :component, bundle: head }
-  last = rows[end - 1]
-  prove is_safe_row(rows, end - 1)
-  prove rows[..end] == rows[..end - 1] + [last]
-  prove lines == lines_left(rows[..end - 1]) + line_left(last)
-  if end == head + 1 {
-    prove every at in 0..end { rows[at].pile != pile } by { prove is_safe_row(rows, at) }
-    prove own.size == 0
-  } else {
-    bundle_so_far(rows, head, sku, end - 1)
-    prove own == in_pile(rows[..end - 1], pile) + if last.pile == pile { [last] } else { [] }
-  }
+  prove lines == lines_left(rows[..end - 1]) + line_left(rows[end - 1])
+  if end > head + 1 { bundle_so_far(rows, head, sku, end - 1) }
 }
 
 // A component's pile names a bundle's own row.
@@ -46,8 +36,6 @@ proof fn head_is_bundle(rows: [Row], at: Int, head: Int) {
   require are_safe(rows), 0 <= at < rows.size, rows[at].pile.bundle == head
   claim 0 <= head <= at and rows[head].pile.kind == :bundle
   decreases at
-
-  prove is_safe_row(rows, at)
 
   if rows[at].pile.kind == :component { head_is_bundle(rows, at - 1, head) }
 }
@@ -65,15 +53,8 @@ proof fn return_is_in_its_bundle(rows: [Row], at: Int, back: Return) {
   if pile.bundle is some(head) {
     head_is_bundle(rows, at, head)
     own = in_pile(rows, pile)
-    prove is_nearest(rows, pile)
-    prove every i in 0..rows.size {
-      rows[i].to_come_back >= 0
-        and (rows[i].pile != pile or rows[head].quantity > 0 or rows[i].quantity == 0)
-    } by {
-      prove is_safe_row(rows, i)
-    }
 
-    prove own.has(rows[at])
+    // What's to come back is picked, and a bundle with picks stays.
     prove back.units <= own.sum(row => row.to_come_back)
     prove own.sum(row => row.change.wanted()) >= 0
     prove back.units <= own.sum(row => row.change.picked())
