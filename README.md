@@ -23,7 +23,7 @@ That saves the records in records.txt, and prints [a report](example/report.txt)
     Order A101: refused
       Line 1, TEA: can't be lowered to 2, with 3 of 5 picked
 
-No number in the report has a separator, so a long file's ends as in `1200 orders: 1200 amended, …`.
+No number in the report has a separator, so its last line may begin `1200 orders: 1200 amended`.
 
 Without `--out`, it only reports. `-` reads the requests from standard input. `--out` can't
 lead to the same place as standard output, where the report goes, unless that's /dev/null.
@@ -64,7 +64,7 @@ return. If an order holds TEA 5 (3 picked), JAM 1 and TV 1, a request for TEA 2 
 
 The comparison follows, with the old writer given your original request, and the totals count the
 partial orders too. One makes the exit code 1, even if it has no records. A request is still refused if
-its nearest order would pass 999 lines, or 999,999 on a line. Either way, this follows its refused changes:
+its nearest order would pass 999 lines, or 999,999 on a line. Its refused changes are then followed by:
 
       No nearest order: it would pass 999 lines, or 999999 on a line
 
