@@ -1,8 +1,5 @@
 # Notes
 
-## Open questions
-None.
-
 ## Rules that always hold
 1. Applying an accepted amendment gives exactly the items and quantities that I requested.
 2. Units that are already picked are never canceled, with or without `--nearest`.
@@ -11,24 +8,22 @@ None.
 4. An order that I didn't change gets no records.
 5. A request is refused only if there's no way to meet it without canceling picked units, and then
    the order gets no records.
-6. No record goes out unless the old reader gets the same goods from both writers' records for
-   every accepted order.
+6. No record goes out until the old reader has confirmed every order in the file. For an accepted order
+   it must get the same goods from both writers' records, and for a partial one it must reach the
+   nearest order from the new writer's.
 7. No run replaces a bundle with a new loose line of the same SKU.
 8. When a run exits with 0 or 1, the records haven't replaced the report or been mixed with it.
 9. After exit code 0, 1 or 5, my `--out` file holds just this run's records, with no exception for help.
    After 2, 3 or 4, the run hasn't changed it. This covers only an ordinary file that nothing else
    writes to.
 10. A partial order holds every unit that I requested. Its only other units are already picked, and
-    are just those listed to come back.
-11. No record of a partial order goes out until the old reader has reached the nearest order from them.
-12. Once a partial order's records have been applied, the same request gets no more records.
-13. A line that I request at 0 adds nothing to the order, and no record has a quantity of 0.
-14. A request with no 0 in it gets the same records as before 0 was allowed.
-15. Each return from a bundle points to just one bundle in the amended order, and that bundle holds those
-    picked units.
+    are just those listed to come back. Each return from a bundle points to just one bundle in the
+    amended order, and that bundle holds those picked units.
+11. Once a partial order's records have been applied, the same request gets no more records.
+12. A line that I request at 0 adds nothing to the order, and no record has a quantity of 0.
 
 ## Other rules
-- The record layout is the one in legacy/records.py, and its field widths are the program's only limits.
+- The widths of a record's fields are the program's only limits on size.
 - Without `--nearest`, one refused change stops its whole order. Other orders in the same file go ahead.
 - The sequence of lines is no part of a request, so one that only rearranges lines is unchanged.
 - Picks never pass between lines. Merging two picked lines of one SKU, or moving a picked component out
@@ -45,18 +40,15 @@ None.
   the choice is arbitrary, but the same on every run.
 - A bundle has no picks of its own, and may have no components.
 - An empty `requested` list cancels the whole order. A missing one is an error.
-- A file is rejected whole if it has an unknown field, or lists an order twice.
-- It's also rejected whole if a request has fewer bundle lines and more loose item lines of one SKU
-  than its order, picked or not. Components aren't loose items, and `"components": []` is a bundle.
-  The message names the first such order, and the first such SKU among its requested loose items.
-- A requested line at 0 isn't wanted, and says nothing about any other line. A request goes just as if
-  its lines at 0 had been left out: in matching, placing, refusals, the 999 lines, the rule above, and
-  what the old writer is given. So a bundle at 0 beside a new loose item of its SKU is still wrong input.
-- A bundle at 0 with a component above 0 rejects its file whole, with or without `--nearest`. The message
-  names the order, its first such bundle, and that bundle's first such component.
-- `--out` replaces its file, even with nothing if there are no records. It can't be the input file under
-  any name or link, however much of it was already read, or a file with the same bytes as the input.
-- `--out` may be a pipe, or where standard error goes.
+- A file is wrong input if it has an unknown field, or lists an order twice. Any wrong input rejects the
+  whole file, with or without `--nearest`.
+- In the rule against a bundle that would become a loose item, picks make no difference, components
+  aren't loose items, and `"components": []` is a bundle. The message names the first such order, and
+  the first such SKU among its requested loose items.
+- The message for a bundle at 0 with a component above 0 names the order, its first such bundle, and
+  that bundle's first such component.
+- `--out` replaces its file, even with nothing if there are no records. A file with the same bytes as
+  the input counts as the file of requests.
 - `--out` is compared with standard output before the requests are read. /dev/tty counts as standard
   output whenever that's a terminal, and any name or link for /dev/null counts as /dev/null. If
   standard output was itself opened as /dev/tty, the terminal's own name isn't recognized.
@@ -67,7 +59,6 @@ None.
 - Each call of the old writer or reader gets 60 seconds, and the run fails if one takes longer.
 
 ## The nearest order
-With `--nearest`, a request that would be refused is partial, and gets records for this order.
 - Each loose SKU is taken by itself. If its requested lines can be had without canceling picks, it gets
   them. Otherwise its current lines stay, and their total becomes the larger of its requested and picked
   totals. Units come off from the last line up, never below a line's picks, and a line that reaches 0 is
@@ -77,12 +68,8 @@ With `--nearest`, a request that would be refused is partial, and gets records f
   A tie goes the same way on every run, without regard to the limits below.
 - A paired bundle takes the requested quantity, and each SKU among its components goes as a loose one
   does. A leftover requested bundle is inserted. A leftover current bundle is deleted if it has no picks.
-  Otherwise it keeps its quantity and only its picked units, which all come back. The bundle's own line
-  isn't listed to come back.
+  Otherwise it keeps only its picked units, which all come back.
 - Picked units count only where they are: among the loose items, or in their own bundle.
-- If the nearest order would pass 999 lines, or 999,999 on a line, the request is refused.
-- Where one SKU is both a bundle and a loose item, a request that's sent again after a partial order may
-  be wrong input, since the partial order can keep a bundle that wasn't requested.
 - If a new line's neighbor in the request is of a SKU that keeps its current lines, the new line goes
   where it would if that SKU's lines had been matched as requested.
 - The report lists what's to come back in the sequence of each SKU's first line in the current order,
