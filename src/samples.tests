@@ -32,6 +32,8 @@ pub fn lines(words: Str) -> List<Line> { words.words().map(word => line(word)) }
 
 pub fn order_of(words: Str) -> Order { Order.of(lines(words)) }
 
+pub fn file_json(entries: [Text]) -> Text { "[{entries.join(",")}]" }
+
 // An entry in the file of requests, from lines that are written as above.
 pub fn entry_json(id: Str, current: Str, requested: Str) -> Text {
   "\{\"order\":\"{id}\",\"current\":{lines_json(current, true)},"
@@ -110,6 +112,10 @@ pub fn Unit.picked(self) -> Int {
 
 // A request has no picks.
 pub fn generated_order(entries: [Entry], has_picks: Bool) -> Order {
+  order_of(generated_words(entries, has_picks))
+}
+
+pub fn generated_words(entries: [Entry], has_picks: Bool) -> Text {
   var words = List<Text>()
   for entry in entries {
     if entry.components is some(components) {
@@ -120,7 +126,7 @@ pub fn generated_order(entries: [Entry], has_picks: Bool) -> Order {
     }
   }
 
-  order_of(words.join(" "))
+  words.join(" ")
 }
 
 fn Unit.word(self, has_picks: Bool) -> Text {
@@ -146,24 +152,6 @@ pub fn drawn_order(edit rng: random.Rng, has_picks: Bool) -> Order {
   }
 
   order_of(words.join(" "))
-}
-
-// The same order as `generated_order` gives, as a list in the file of requests.
-fn json_of(entries: [Entry], is_current: Bool, has_picks: Bool) -> Text {
-  objects = entries.map(entry => {
-    units = entry.components else return entry.head.json(is_current, has_picks)
-    inner = units.map(unit => unit.json(is_current, has_picks)).join(",")
-    "\{{entry.head.fields()},\"components\":[{inner}]}"
-  })
-
-  "[{objects.join(",")}]"
-}
-
-fn Unit.fields(self) -> Text { "\"sku\":\"{@name.name}\",\"quantity\":{@quantity}" }
-
-fn Unit.json(self, is_current: Bool, has_picks: Bool) -> Text {
-  if not is_current { return "\{{@fields()}}" }
-  "\{{@fields()},\"picked\":{if has_picks { @picked() } else { 0 }}}"
 }
 
 // Most requests are refused if the order has picks, so some have none.
@@ -195,12 +183,11 @@ pub fn valid_requests(requests: [SampleRequest]) -> List<SampleRequest> {
 
 // The orders' ids are A0, A1 and so on.
 pub fn file_of(requests: [SampleRequest]) -> Text {
-  var objects = List<Text>()
+  var entries = List<Text>()
   for at, request in requests {
-    current = json_of(request.current, true, request.has_picks)
-    requested = json_of(request.requested, false, false)
-    objects.push("\{\"order\":\"A{at}\",\"current\":{current},\"requested\":{requested}}")
+    current = generated_words(request.current, request.has_picks)
+    entries.push(entry_json("A{at}", current, generated_words(request.requested, false)))
   }
 
-  "[{objects.join(",")}]"
+  file_json(entries)
 }
