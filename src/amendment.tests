@@ -157,7 +157,7 @@ test "the nearest order's lines aren't matched afresh, though that would save a 
     and partial.amendment.final.lines == lines("A:3/1 A:1/1")
 }
 
-test "a nearest order may have 999 lines, and is refused as ever if it has more" {
+test "a nearest order may have 999 lines, and the request is refused if it would have more" {
   expect nearest_decision("TEA:5/3", "JAM:1 ".repeat(998)) is :partial(partial)
     and partial.amendment.final.lines.size == 999
   too_many = "JAM:1 ".repeat(999)

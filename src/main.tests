@@ -7,7 +7,7 @@ import ./legacy { FinalOrder, Legacy }
 import ./order { Line }
 import ./records
 import ./samples { Name, SampleFile, SampleRequest, file_of, generated_order, valid_requests }
-import ./samples { entry_json }
+import ./samples { entry_json, file_json }
 
 const example: [u8] = embed "../example/requests.json"
 
@@ -18,8 +18,51 @@ const example_records = """
 
   """
 
+// What an earlier run left in the file "records".
+const earlier_records = "earlier\n"
+
+// Plays the scene on a machine that has the example's requests in "in", and the earlier records.
 fn with_tool(scene: fn()) {
-  scenarios.run(main, autostart: false, files: [("in", example), ("records", "earlier\n")], scene)
+  files = [("in", example), ("records", earlier_records.bytes)]
+  scenarios.run(main, autostart: false, files: files, scene)
+}
+
+// Pipes in a file of these entries, which `entry_json` makes.
+fn run_requests(entries: [Text], options: Str = "--out records") -> CommandResult {
+  run_command("- {options}", input: file_json(entries))
+}
+
+fn wrong_input(message: Str) -> CommandResult {
+  CommandResult { exit_code: 2, stderr: "amend: {message}\n" }
+}
+
+fn becomes_loose(id: Str, sku: Str) -> CommandResult {
+  wrong_input(
+    "order {id}, requested: bundle {sku} would become a loose item. "
+      + "Give its `components`, or remove it in one run and add the item in the next"
+  )
+}
+
+// The report is as given, and the saved records are the ones in it.
+fn expect_report(entries: [Text], options: Str, exit_code: Int, stdout: Str) {
+  ran = run_requests(entries, "--out records {options}")
+  expect ran.stdout == stdout and ran.exit_code == exit_code and ran.stderr == ""
+  expect read_file("records") == records_in(stdout)
+}
+
+// Of the lines under "Order ID: …", the records are those that begin with that id, which a record
+// pads to 12 columns.
+fn records_in(report: Str) -> Text {
+  var found = "", id = ""
+  for line in report.lines() {
+    if line.strip_prefix("Order ") is some(heading) {
+      id = heading.cut_last(':').0
+    } else if line.starts_with("  {id.pad_end(12)}") {
+      found.add("{line.trim()}\n")
+    }
+  }
+
+  found
 }
 
 test "accepted orders are saved though another is refused" with scenarios {
@@ -55,21 +98,19 @@ test "every accepted order's records are saved, wherever the refused ones are" (
 
 test "with nothing to change, no earlier records are left to be sent again" with scenarios {
   with_tool(() => {
-    unchanged = `[{"order": "A1", "current": [], "requested": []}]`
-    expect run_command("- --out records", input: unchanged).exit_code == 0
+    unchanged = entry_json("A1", "", "")
+    expect run_requests([unchanged]).exit_code == 0
     expect read_file("records") == ""
   })
 }
 
 test "bad input saves nothing" with scenarios {
   with_tool(() => {
-    expect run_command("x --out records")
-      == CommandResult { exit_code: 2, stderr: "amend: \"x\": no such file or folder\n" }
+    expect run_command("x --out records") == wrong_input(`"x": no such file or folder`)
     expect run_command("- --out records", input: `[{"order": "A1", "current": []}]`)
-      == CommandResult { exit_code: 2, stderr: "amend: \"[0].requested\": is needed\n" }
-    expect run_command("in --out in")
-      == CommandResult { exit_code: 2, stderr: "amend: --out is the file of requests\n" }
-    expect read_file("records") == "earlier\n"
+      == wrong_input(`"[0].requested": is needed`)
+    expect run_command("in --out in") == wrong_input("--out is the file of requests")
+    expect read_file("records") == earlier_records
     expect read_file("in") == example.utf8()
   })
 }
@@ -94,7 +135,7 @@ test "help saves nothing, so it exits with 2 if any argument is --out" with scen
       expect run_command(args) == CommandResult { exit_code: 0, stdout: help }
     }
 
-    expect read_file("records") == "earlier\n"
+    expect read_file("records") == earlier_records
   })
 }
 
@@ -125,61 +166,45 @@ test "whatever a script passes on, it never sends the earlier records" (
   with_tool(() => {
     ran = run_command("{passed.map(argument => argument.word).join(" ")} {out}".trim())
     is_sent = ran.exit_code is 0 | 1 | 5
-    expect read_file("records") == if is_sent { example_records + partial } else { "earlier\n" }
+    expect read_file("records") == if is_sent { example_records + partial } else { earlier_records }
   })
 }
 
-// A bundle as the warehouse holds it, and as it's requested with and without its components.
-const held_kit = `
-  {"sku": "KIT", "quantity": 2, "components":
-  [{"sku": "MUG", "quantity": 2, "picked": 0}, {"sku": "TEA", "quantity": 4, "picked": 0}]}
-  `
-const whole_kit = `
-  {"sku": "KIT", "quantity": 2, "components":
-  [{"sku": "MUG", "quantity": 2}, {"sku": "TEA", "quantity": 4}]}
-  `
-const loose_kit = `{"sku": "KIT", "quantity": 2}`
-
-fn request_json(id: Str, current: [Str], requested: [Str]) -> Text {
-  "\{\"order\":\"{id}\",\"current\":[{current.join(",")}],\"requested\":[{requested.join(",")}]}"
-}
-
-fn run_requests(requests: [Text], options: Str = "--out records") -> CommandResult {
-  run_command("- {options}", input: "[{requests.join(",")}]")
-}
-
-fn becomes_loose(id: Str, sku: Str) -> CommandResult {
-  CommandResult {
-    exit_code: 2,
-    stderr: "amend: order {id}, requested: bundle {sku} would become a loose item. "
-      + "Give its `components`, or remove it in one run and add the item in the next\n",
-  }
-}
+// A bundle as the warehouse holds it or a request repeats it, with nothing picked.
+const kit = "*KIT:2 +MUG:2 +TEA:4"
 
 test "a bundle that's requested without its components is wrong input" with scenarios {
   with_tool(() => {
-    expect run_requests([request_json("K1", [held_kit], [loose_kit])]) == becomes_loose("K1", "KIT")
-
-    // Null counts as missing, one of two bundles is enough, and picks make no difference.
-    jam = request_json(
-      "J1",
-      [`{"sku": "JAM", "quantity": 1, "picked": 0}`],
-      [`{"sku": "JAM", "quantity": 2}`],
-    )
-    picked_kit = held_kit.replace(`"picked": 0`, `"picked": 2`)
-    null_kit = `{"sku": "KIT", "quantity": 2, "components": null}`
-    expect run_requests([jam, request_json("K2", [held_kit, picked_kit], [whole_kit, null_kit])])
-      == becomes_loose("K2", "KIT")
+    expect run_requests([entry_json("K1", kit, "KIT:2")]) == becomes_loose("K1", "KIT")
 
     // The first such order is named, and the first such SKU in its request.
-    box =
-      `{"sku": "BOX", "quantity": 1, "components": [{"sku": "PEN", "quantity": 1, "picked": 1}]}`
     expect run_requests([
-      request_json("K3", [box, held_kit], [loose_kit, `{"sku": "BOX", "quantity": 1}`]),
-      request_json("K1", [held_kit], [loose_kit]),
+      entry_json("K3", "*BOX:1 +PEN:1/1 {kit}", "KIT:2 BOX:1"),
+      entry_json("K1", kit, "KIT:2"),
     ]) == becomes_loose("K3", "KIT")
 
-    expect read_file("records") == "earlier\n"
+    expect read_file("records") == earlier_records
+  })
+}
+
+test "null components count as missing, on even one of two bundles, picked or not" with scenarios {
+  // `entry_json` never writes a null.
+  with_null = `
+    {"order": "K2",
+    "current": [
+      {"sku": "KIT", "quantity": 2, "components":
+        [{"sku": "MUG", "quantity": 2, "picked": 0}, {"sku": "TEA", "quantity": 4, "picked": 0}]},
+      {"sku": "KIT", "quantity": 2, "components":
+        [{"sku": "MUG", "quantity": 2, "picked": 2}, {"sku": "TEA", "quantity": 4, "picked": 2}]}],
+    "requested": [
+      {"sku": "KIT", "quantity": 2, "components":
+        [{"sku": "MUG", "quantity": 2}, {"sku": "TEA", "quantity": 4}]},
+      {"sku": "KIT", "quantity": 2, "components": null}]}
+    `
+  with_tool(() => {
+    expect run_requests([entry_json("J1", "JAM:1", "JAM:2"), with_null])
+      == becomes_loose("K2", "KIT")
+    expect read_file("records") == earlier_records
   })
 }
 
@@ -200,20 +225,13 @@ test "no records delete a bundle and insert a loose item of its SKU" (sample: Sa
 
 test "a bundle can be removed, emptied, lowered, or made from or joined by a loose item"
     with scenarios {
-  held_loose = `{"sku": "KIT", "quantity": 2, "picked": 0}`
-  held_one = `{"sku": "KIT", "quantity": 1, "picked": 0}`
-  picked_kit = `
-    {"sku": "KIT", "quantity": 2, "components":
-    [{"sku": "MUG", "quantity": 2, "picked": 2}, {"sku": "TEA", "quantity": 4, "picked": 4}]}
-    `
-  one_kit = whole_kit.replace(`"KIT", "quantity": 2`, `"KIT", "quantity": 1`)
   with_tool(() => {
     ran = run_requests([
-      request_json("K4", [held_kit], [whole_kit, `{"sku": "KIT", "quantity": 1}`]),
-      request_json("K5", [held_kit, held_one], [`{"sku": "KIT", "quantity": 3}`]),
-      request_json("K6", [held_kit], [`{"sku": "KIT", "quantity": 2, "components": []}`]),
-      request_json("K7", [held_loose], [whole_kit]),
-      request_json("K8", [picked_kit], [one_kit]),
+      entry_json("K4", kit, "{kit} KIT:1"),
+      entry_json("K5", "{kit} KIT:1", "KIT:3"),
+      entry_json("K6", kit, "*KIT:2"),
+      entry_json("K7", "KIT:2", kit),
+      entry_json("K8", "*KIT:2 +MUG:2/2 +TEA:4/4", "*KIT:1 +MUG:2 +TEA:4"),
     ])
     expect ran.exit_code == 0
     expect read_file("records") == """
@@ -241,7 +259,7 @@ test "the records never replace the requests, whichever way those were read" (fi
     write_file("in", requests)
     for source in ["in", "-"] {
       expect run_command("{source} --out in", input: requests)
-        == CommandResult { exit_code: 2, stderr: "amend: --out is the file of requests\n" }
+        == wrong_input("--out is the file of requests")
       expect read_file("in") == requests
     }
   })
@@ -250,8 +268,7 @@ test "the records never replace the requests, whichever way those were read" (fi
 test "an empty pipe isn't mistaken for an empty file of records" with scenarios {
   with_tool(() => {
     write_file("records", "")
-    expect run_command("- --out records", input: "")
-      == CommandResult { exit_code: 2, stderr: "amend: must be JSON, but is empty\n" }
+    expect run_command("- --out records", input: "") == wrong_input("must be JSON, but is empty")
   })
 }
 
@@ -271,7 +288,7 @@ test "records that are in place count as saved, though their folder couldn't be 
 }
 
 test "whichever call of the disk fails, the exit code says what's in the file" with scenarios {
-  earlier: Text? = each(none, "earlier\n", example_records)
+  earlier: Text? = each(none, earlier_records, example_records)
   with_tool(() => {
     // Each run fails one call later than the last, until a run makes no more calls than that.
     var working_calls = 0
@@ -325,7 +342,7 @@ test "nothing is saved if the old reader rejects a record" with scenarios {
     message = "order A100: the old reader rejected record 2: it's out of sequence"
     expect run_command("in --out records")
       == CommandResult { exit_code: 4, stderr: "amend: {message}, so no records were saved\n" }
-    expect read_file("records") == "earlier\n"
+    expect read_file("records") == earlier_records
   })
 }
 
@@ -364,21 +381,9 @@ test "whichever call of Python crashes, its order is named and nothing is saved"
       expect ran.stderr.ends_with(
         "amend: order {order_id}: the old {program} crashed, so no records were saved\n"
       )
-      expect read_file("records") == "earlier\n"
+      expect read_file("records") == earlier_records
     })
   }
-}
-
-// The report is as given, and the saved records are the ones in it.
-fn expect_report(entries: [Text], options: Str, exit_code: Int, stdout: Str) {
-  ran = run_requests(entries, "--out records {options}")
-  expect ran.stdout == stdout and ran.exit_code == exit_code and ran.stderr == ""
-  shown = stdout.lines().filter(line => line.get(14) == '0' and not line.has(':'))
-  expect read_file("records") == shown.map(line => "{line.trim()}\n").join("")
-}
-
-fn expect_nearest(entries: [Text], exit_code: Int, stdout: Str) {
-  expect_report(entries, "--nearest", exit_code, stdout)
 }
 
 test "only with --nearest does a request that would be refused get records" with scenarios {
@@ -388,7 +393,7 @@ test "only with --nearest does a request that would be refused get records" with
     entry_json("A3", "JAM:2/2", "JAM:2"),
   ]
   with_tool(() => {
-    expect_nearest(entries, 1, """
+    expect_report(entries, "--nearest", 1, """
       Order A1: partial
         A1          0001D003LTV                  000001
         A1          0002Q001LTEA                 000003
@@ -447,11 +452,10 @@ test "only with --nearest does a request that would be refused get records" with
   })
 }
 
-test "with --nearest, accepted requests are as ever, and the totals count 0 partial"
-    with scenarios {
+test "--nearest amends a request that can be met, and its totals count 0 partial" with scenarios {
   entries = [entry_json("A2", "JAM:2/1", "JAM:1 TEA:1"), entry_json("A3", "JAM:2/2", "JAM:2")]
   with_tool(() => {
-    expect_nearest(entries, 0, """
+    expect_report(entries, "--nearest", 0, """
       Order A2: amended
         A2          0001Q001LJAM                 000001
         A2          0002I002LTEA                 000001
@@ -473,7 +477,7 @@ test "with --nearest, accepted requests are as ever, and the totals count 0 part
 test "a canceled order keeps only what's picked" with scenarios {
   entries = [entry_json("C1", "*KIT:3 +PEN:2/2 +TEA:6 +MUG:3/1 *BOX:1 +CUP:1 JAM:2/2", "")]
   with_tool(() => {
-    expect_nearest(entries, 1, """
+    expect_report(entries, "--nearest", 1, """
       Order C1: partial
         C1          0001D006CCUP                 000001
         C1          0002D005BBOX                 000001
@@ -501,7 +505,7 @@ test "lines that can't be merged or split stay, and hold the requested total" wi
     entry_json("M3", "TEA:5/4 TEA:1 JAM:2/1", "TEA:3 TEA:3 TEA:2 JAM:2 JAM:6"),
   ]
   with_tool(() => {
-    expect_nearest(entries, 1, """
+    expect_report(entries, "--nearest", 1, """
       Order M1: partial
         Nothing to come back
         New writer: 0 records, 0 picked units canceled
@@ -550,7 +554,7 @@ test "bundles are paired for the fewest units to come back" with scenarios {
     entry_json("P2", "*KIT:1 +MUG:2/2 *KIT:1 +PEN:1", "*KIT:1 +PEN:1"),
   ]
   with_tool(() => {
-    expect_nearest(entries, 1, """
+    expect_report(entries, "--nearest", 1, """
       Order P1: partial
         P1          0001D006CTEA                 000001
         P1          0002Q001BKIT                 000002
@@ -590,7 +594,7 @@ test "a return gives its bundle's line just if the amended order has several of 
     ),
   ]
   with_tool(() => {
-    expect_nearest(entries, 1, """
+    expect_report(entries, "--nearest", 1, """
       Order R1: partial
         R1          0001D002LTV                  000001
         R1          0002D001LJAM                 000001
@@ -636,7 +640,7 @@ test "picks don't count outside their bundle, and an order with no records is st
     entry_json("W2", "TEA:3/3 JAM:4", "TEA:2 JAM:4"),
   ]
   with_tool(() => {
-    expect_nearest(entries, 1, """
+    expect_report(entries, "--nearest", 1, """
       Order W1: partial
         W1          0001I004LMUG                 000002
         To come back: MUG x2 from bundle KIT
@@ -666,7 +670,7 @@ test "a nearest order that a record can't hold is refused" with scenarios {
     entry_json("L2", "PIN:700000/700000 JAM:1", "PIN:500000 PIN:500000"),
   ]
   with_tool(() => {
-    expect_nearest(entries, 1, """
+    expect_report(entries, "--nearest", 1, """
       Order L1: partial
         L1          0001Q001LPIN                 999999
         Nothing to come back
@@ -714,7 +718,7 @@ test "only with --nearest does a refusal say, once, that there's no nearest orde
 
     """
   with_tool(() => {
-    expect_nearest(entries, 1, stdout)
+    expect_report(entries, "--nearest", 1, stdout)
     expect_report(entries, "", 1, stdout.replace(no_nearest, "").replace(" 0 partial,", ""))
   })
 }
@@ -734,11 +738,11 @@ test "thousands of canceled units have no separator" with scenarios {
   })
 }
 
-test "with --nearest, wrong input is still wrong" with scenarios {
+test "--nearest doesn't let a bundle become a loose item" with scenarios {
   with_tool(() => {
     expect run_requests([entry_json("K1", "*KIT:1 +MUG:1/1", "KIT:1")], "--nearest --out records")
       == becomes_loose("K1", "KIT")
-    expect read_file("records") == "earlier\n"
+    expect read_file("records") == earlier_records
   })
 }
 
@@ -847,7 +851,7 @@ test "a picked line at 0 can't be removed, or with --nearest keeps just its pick
 
       """)
 
-    expect_nearest(entries, 1, """
+    expect_report(entries, "--nearest", 1, """
       Order D1: partial
         D1          0001D002LTV                  000001
         D1          0002Q001LTEA                 000003
@@ -879,18 +883,13 @@ test "lines at 0 don't count toward the 999, or go to the old writer" with scena
   })
 }
 
-fn wrong_input(message: Str) -> CommandResult {
-  CommandResult { exit_code: 2, stderr: "amend: {message}\n" }
-}
-
-test "a current quantity of 0, or a negative one in a request, is still wrong input"
-    with scenarios {
+test "a current quantity of 0, or a negative one in a request, is wrong input" with scenarios {
   with_tool(() => {
     expect run_requests([entry_json("F1", "TEA:0", "TEA:0")])
       == wrong_input(`"[0].current[0].quantity": must be 1 to 999999`)
     expect run_requests([entry_json("G1", "TEA:1", "TEA:-1")])
       == wrong_input(`"[0].requested[0].quantity": must be 0 to 999999`)
-    expect read_file("records") == "earlier\n"
+    expect read_file("records") == earlier_records
   })
 }
 
@@ -906,7 +905,7 @@ test "a wanted component of a bundle at 0 is never dropped, made loose or given 
     expect run_requests(entries, "--out records {options}") == wrong_input(
       "order Z2, requested: bundle KIT has a quantity of 0, but its component MUG is still wanted"
     )
-    expect read_file("records") == "earlier\n"
+    expect read_file("records") == earlier_records
   })
 }
 
@@ -962,12 +961,12 @@ fn word(line: Line, quantity: Int) -> Text {
 
 test "a request goes just as if its lines at 0 had been taken out by hand" (
   request: RequestWithZeros,
-  is_nearest: Bool,
+  has_nearest_option: Bool,
 ) with scenarios {
-  options = if is_nearest { "--nearest" } else { "" }
+  options = if has_nearest_option { "--nearest" } else { "" }
   (sent, by_hand) = request.entries()
   with_tool(() => {
-    write_file("expected", "earlier\n")
+    write_file("expected", earlier_records)
     ran = run_requests([sent], "--out records {options}")
     if by_hand is some(entry) {
       expect ran == run_requests([entry], "--out expected {options}")

@@ -63,7 +63,7 @@ test "a pair is made even if it saves nothing" {
   expect nearest_of("*K:1 +M:2/2", "*K:2") == "K:1>2 -M:2"
 }
 
-test "a new line follows its neighbor as that's now paired" {
+test "a new line follows its neighbor as the nearest order pairs it" {
   expect nearest_of("*K:1 +M:6/6 *K:1 +M:4/1", "*K:1 +M:4 A:1") == "K:1>1 M:6>4 +A:1 -K:1 -M:4"
 }
 
