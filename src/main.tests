@@ -83,3 +83,71 @@ test "thousands of canceled units have no separator" with scenarios {
       """)
   })
 }
+
+test "lines of one SKU are matched to spare their picks, and a new sequence changes nothing"
+    with scenarios {
+  entries = [
+    entry_json("S1", "TEA:5/1 TEA:6/4", "TEA:5 TEA:1"),
+    entry_json("S2", "TEA:5/3 *KIT:1 +MUG:2/2 +LID:1", "*KIT:1 +LID:1 +MUG:2 TEA:5"),
+  ]
+  with_tool(() => {
+    expect_report(entries, "", 0, """
+      Order S1: amended
+        S1          0001Q001LTEA                 000001
+        S1          0002Q002LTEA                 000005
+        New writer: 2 records, 0 picked units canceled
+        Old writer: 4 records, 5 picked units canceled
+        Final orders: the same items and quantities
+
+      Order S2: unchanged
+        New writer: 0 records, 0 picked units canceled
+        Old writer: 8 records, 5 picked units canceled
+        Final orders: the same items and quantities
+
+      2 orders: 1 amended, 1 unchanged, 0 refused
+
+      """)
+  })
+}
+
+test "values may fill their fields, and a SKU's case matters" with scenarios {
+  entries = [entry_json("ABCDEFGHIJKL", "tea:1 TEA:2/1", "ABCDEFGHIJKLMNOPQRST:999999 TEA:2 Tea:1")]
+  with_tool(() => {
+    expect_report(entries, "", 0, """
+      Order ABCDEFGHIJKL: amended
+        ABCDEFGHIJKL0001D001Ltea                 000001
+        ABCDEFGHIJKL0002I001LABCDEFGHIJKLMNOPQRST999999
+        ABCDEFGHIJKL0003I003LTea                 000001
+        New writer: 3 records, 0 picked units canceled
+        Old writer: 5 records, 1 picked unit canceled
+        Final orders: the same items and quantities
+
+      1 order: 1 amended, 0 unchanged, 0 refused
+
+      """)
+  })
+}
+
+test "a refused component is named with its bundle" with scenarios {
+  current = "JAM:1 *KIT:1 +LID:1 +MUG:2/1 *BOX:1 +CUP:3/2"
+  entries = [entry_json("V1", current, "*KIT:1 +LID:1 MUG:2 *BOX:1 +CUP:1")]
+  with_tool(() => {
+    expect_report(entries, "", 1, """
+      Order V1: refused
+        Line 4, MUG in bundle KIT: can't be removed, with 1 of 2 picked
+        Line 6, CUP in bundle BOX: can't be lowered to 1, with 2 of 3 picked
+        New writer: 0 records, 0 picked units canceled
+        Old writer: 11 records, 3 picked units canceled
+        Final orders: different
+          Only with the new writer: BOX x1 (CUP x3)
+          Only with the new writer: JAM x1
+          Only with the new writer: KIT x1 (LID x1, MUG x2)
+          Only with the old writer: BOX x1 (CUP x1)
+          Only with the old writer: KIT x1 (LID x1)
+          Only with the old writer: MUG x2
+
+      1 order: 0 amended, 0 unchanged, 1 refused
+
+      """)
+  })
+}

@@ -91,6 +91,12 @@ test "--nearest amends a request that can be met, and its totals count 0 partial
   })
 }
 
+test "--nearest counts 0 partial even in a file with no orders" with scenarios {
+  with_tool(() => {
+    expect_report([], "--nearest", 0, "0 orders: 0 amended, 0 unchanged, 0 partial, 0 refused\n")
+  })
+}
+
 test "a canceled order keeps only what's picked" with scenarios {
   entries = [entry_json("C1", "*KIT:3 +PEN:2/2 +TEA:6 +MUG:3/1 *BOX:1 +CUP:1 JAM:2/2", "")]
   with_tool(() => {

@@ -77,6 +77,14 @@ test "whichever call of the disk fails, the exit code says what's in the file" w
   })
 }
 
+test "records can't be saved in a folder that's missing" with scenarios {
+  with_tool(() => {
+    ran = run_requests([entry_json("A1", "TEA:1", "TEA:2")], "--out missing/records.txt")
+    expect ran.exit_code == 3 and ran.stdout == ""
+    expect ran.stderr.starts_with("amend: couldn't save the records")
+  })
+}
+
 test "a save that fails isn't taken to have worked because the same records were there"
     with scenarios {
   with_tool(() => {

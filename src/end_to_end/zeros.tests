@@ -155,6 +155,15 @@ test "a wanted component of a bundle at 0 is never dropped, made loose or given 
   })
 }
 
+test "the component that's named is the wanted one, and not one at 0 above it" with scenarios {
+  entry = entry_json("Z1", "TEA:1 *KIT:1 +CUP:1 +MUG:2", "TEA:1 *KIT:0 +CUP:0 +MUG:2")
+  with_tool(() => {
+    expect run_requests([entry], "--nearest") == wrong_input(
+      "order Z1, requested: bundle KIT has a quantity of 0, but its component MUG is still wanted"
+    )
+  })
+}
+
 test "a line at 0 is neither a bundle that stays nor a loose item that takes its place"
     with scenarios {
   with_tool(() => {
