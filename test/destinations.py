@@ -10,9 +10,11 @@ import termios
 import tty
 from pathlib import Path
 
-EXAMPLE = Path(__file__).resolve().parent.parent / "example"
-REPORT = (EXAMPLE / "report.txt").read_bytes()
-RECORDS = b"".join(line[2:] for line in REPORT.splitlines(True) if line.startswith(b"  A100"))
+sys.dont_write_bytecode = True
+
+from checks import EXAMPLE, EXAMPLE_RECORDS, EXAMPLE_REPORT, check, finish
+
+OUT_IS_REPORT = b"amend: --out is where the report goes\n"
 
 # Each kind of place returns a descriptor that writes there, one that reads what arrives, and the
 # names that only this kind has.
@@ -46,10 +48,10 @@ def terminal():
     return writer, reader, [os.ttyname(writer), "/dev/tty"]
 
 
-def run(out, stdout):
+def run(out, stdout, requests=EXAMPLE / "requests.json"):
     """Descriptor `stdout` is passed under its own number too, and a terminal becomes /dev/tty."""
     return subprocess.run(
-        [os.environ["PROGRAM"], EXAMPLE / "requests.json", "--out", out],
+        [os.environ["PROGRAM"], requests] + (["--out", out] if out else []),
         stdout=stdout,
         stderr=subprocess.PIPE,
         pass_fds=[stdout],
@@ -70,14 +72,6 @@ def arrived(writer, reader):
     return data[:-1]
 
 
-failures = []
-
-
-def check(case, got, expected):
-    if got != expected:
-        failures.append(f"{case}: expected {str(expected):.80}, but got {str(got):.80}")
-
-
 top = Path.cwd()
 for kind in [file, named_pipe, pipe, socket_pair, terminal]:
     (top / kind.__name__).mkdir()
@@ -87,9 +81,9 @@ for kind in [file, named_pipe, pipe, socket_pair, terminal]:
     # Anywhere else, each of the two arrives whole and alone.
     for out in ["records", "/dev/null", "/dev/stderr"]:
         ran = run(out, writer)
-        check(f"{kind.__name__}, --out {out}", (ran.returncode, arrived(writer, reader)), (1, REPORT))
-        check(f"{kind.__name__}, --out {out}", ran.stderr, RECORDS if out == "/dev/stderr" else b"")
-    check(f"{kind.__name__}, the records", Path("records").read_bytes(), RECORDS)
+        check(f"{kind.__name__}, --out {out}", (ran.returncode, arrived(writer, reader)), (1, EXAMPLE_REPORT))
+        check(f"{kind.__name__}, --out {out}", ran.stderr, EXAMPLE_RECORDS if out == "/dev/stderr" else b"")
+    check(f"{kind.__name__}, the records", Path("records").read_bytes(), EXAMPLE_RECORDS)
 
     names += ["/dev/stdout", "/dev/fd/1", "/proc/self/fd/1", f"/dev/fd/{writer}"]
     links = [f"link{n}" for n in range(len(names))]
@@ -100,8 +94,24 @@ for kind in [file, named_pipe, pipe, socket_pair, terminal]:
         check(
             f"{kind.__name__}, --out {out}",
             (ran.returncode, ran.stderr, arrived(writer, reader)),
-            (2, b"amend: --out is where the report goes\n", b""),
+            (2, OUT_IS_REPORT, b""),
         )
+
+os.chdir(top)
+
+# A file keeps what the shell left in it, after `>>` or `>`.
+for mode, left in [("ab", b"earlier\n"), ("wb", b"")]:
+    for out in ["log", "/dev/stdout"]:
+        Path("log").write_bytes(b"earlier\n")
+        with open("log", mode) as log:
+            ran = run(out, log.fileno())
+        check(f"opened as {mode}, --out {out}", (ran.returncode, ran.stderr, Path("log").read_bytes()), (2, OUT_IS_REPORT, left))
+
+# This is reported ahead of anything that's wrong with the requests, or with their file as --out.
+for requests in ["missing", "log"]:
+    with open("log", "ab") as log:
+        ran = run("log", log.fileno(), requests)
+    check(f"{requests} --out log", (ran.returncode, ran.stderr), (2, OUT_IS_REPORT))
 
 # /dev/null may take both, under any name. No other device may.
 os.symlink("/dev/null", "nowhere")
@@ -109,4 +119,17 @@ for out in ["/dev/null", "nowhere", "/dev/stdout"]:
     check(f"/dev/null, --out {out}", run(out, os.open("/dev/null", os.O_WRONLY)).returncode, 1)
 check("/dev/zero, --out /dev/zero", run("/dev/zero", os.open("/dev/zero", os.O_WRONLY)).returncode, 2)
 
-sys.exit("\n".join(failures) or None)
+ran = run("missing/records", os.open("/dev/null", os.O_WRONLY))
+check("a missing folder", (ran.returncode, b"couldn't save the records" in ran.stderr), (3, True))
+
+# The records are saved even if the report can't be printed.
+if os.access("/dev/full", os.W_OK):
+    for out, message in [
+        ("unreported", b"amend: the records were saved, but the report is incomplete"),
+        (None, b"amend: the report is incomplete"),
+    ]:
+        ran = run(out, os.open("/dev/full", os.O_WRONLY))
+        check(f"/dev/full, --out {out}", (ran.returncode, ran.stderr[: len(message)]), (5, message))
+    check("/dev/full, the records", Path("unreported").read_bytes(), EXAMPLE_RECORDS)
+
+finish()
