@@ -36,6 +36,26 @@ def bundle(size):
     return tuple({"sku": "KIT", "quantity": 1, "components": side} for side in shuffled([item("MUG") for _ in range(size)]))
 
 
+def halved(entries):
+    """Returns the request with half of each line's units, so that it runs into the picks."""
+    return [
+        {**entry, "components": halved(entry["components"])} if "components" in entry else {**entry, "quantity": entry["quantity"] // 2 + 1}
+        for entry in entries
+    ]
+
+
+def short(pairs):
+    current, requested = shuffled(pairs)
+    return current, halved(requested)
+
+
+def padded(entries):
+    """Returns the request with 99 lines at 0 before each of its own."""
+    zeros = [{"sku": "MUG", "quantity": 0}] * 99
+    inner = [{**entry, "components": padded(entry["components"])} if "components" in entry else entry for entry in entries]
+    return [line for entry in inner for line in zeros + [entry]]
+
+
 def flatten(entries):
     lines = []
     for entry in entries:
@@ -52,29 +72,6 @@ def goods(lines):
         else:
             groups.append(((line.kind, line.sku, line.quantity), []))
     return sorted((head, sorted(components)) for head, components in groups)
-
-
-def run(name, orders, *options, exit_code=0):
-    """Returns the report, and the lines that the saved records leave in each order."""
-    requests = [{"order": f"{n:012}", "current": c, "requested": r} for n, (c, r) in enumerate(orders)]
-    Path("requests.json").write_text(json.dumps(requests))
-    start = time.monotonic()
-    ran = subprocess.run([os.environ["PROGRAM"], "requests.json", "--out", "records", *options], stdout=subprocess.PIPE, text=True)
-    print(f"{name}: {time.monotonic() - start:.1f} s")
-    assert ran.returncode == exit_code, name
-
-    saved = defaultdict(list)
-    for record in Path("records").read_text().splitlines():
-        saved[record[:12]].append(record)
-    applied = [apply_amendment(request["order"], flatten(request["current"]), saved[request["order"]]) for request in requests]
-    assert all(canceled == 0 for _, canceled in applied), name
-    return ran.stdout, [final for final, _ in applied]
-
-
-def check(name, orders):
-    _, finals = run(name, orders)
-    for (_, requested), final in zip(orders, finals):
-        assert goods(final) == goods(flatten(requested)), name
 
 
 def nested(lines):
@@ -94,6 +91,29 @@ def units(lines):
     return counted
 
 
+def run(name, orders, *options, exit_code=0):
+    """Returns the report, and the lines that the saved records leave in each order."""
+    requests = [{"order": f"{n:012}", "current": c, "requested": r} for n, (c, r) in enumerate(orders)]
+    Path("requests.json").write_text(json.dumps(requests))
+    start = time.monotonic()
+    ran = subprocess.run([os.environ["PROGRAM"], "requests.json", "--out", "records", *options], stdout=subprocess.PIPE, text=True)
+    print(f"{name}: {time.monotonic() - start:.1f} s")
+    assert ran.returncode == exit_code, name
+
+    saved = defaultdict(list)
+    for record in Path("records").read_text().splitlines():
+        saved[record[:12]].append(record)
+    applied = [apply_amendment(request["order"], flatten(request["current"]), saved[request["order"]]) for request in requests]
+    assert all(canceled == 0 for _, canceled in applied), name
+    return ran.stdout, [final for final, _ in applied]
+
+
+def check_accepted(name, orders):
+    _, finals = run(name, orders)
+    for (_, requested), final in zip(orders, finals):
+        assert goods(final) == goods(flatten(requested)), name
+
+
 def check_nearest(name, orders):
     report, finals = run(f"nearest, {name}", orders, "--nearest", exit_code=1)
     for (_, requested), final, part in zip(orders, finals, report.split("\n\n")):
@@ -108,33 +128,20 @@ def check_nearest(name, orders):
 
 
 # Matching is hardest when every line has the same SKU.
-check("999 lines of one SKU", [shuffled([item("TEA") for _ in range(999)])])
-check("one bundle of 998", [shuffled([bundle(998)])])
-check("333 bundles of 2", [shuffled([bundle(2) for _ in range(333)])])
-check("27 bundles of 36", [shuffled([bundle(36) for _ in range(27)])])
+check_accepted("999 lines of one SKU", [shuffled([item("TEA") for _ in range(999)])])
+check_accepted("one bundle of 998", [shuffled([bundle(998)])])
+check_accepted("333 bundles of 2", [shuffled([bundle(2) for _ in range(333)])])
+check_accepted("27 bundles of 36", [shuffled([bundle(36) for _ in range(27)])])
 
 # The slowest that's been found: only one matching spares the picks, and it changes every line.
 stairs = [{"sku": "TEA", "quantity": n + 1, "picked": n} for n in range(999, 0, -1)]
-check("999 lines, each lowered to its picks", [(stairs, [{"sku": "TEA", "quantity": n} for n in range(1, 1000)])])
+check_accepted("999 lines, each lowered to its picks", [(stairs, [{"sku": "TEA", "quantity": n} for n in range(1, 1000)])])
 
 unpicked = [{"sku": f"OLD{n:017}", "quantity": 999_999, "picked": 0} for n in range(999)]
-check("999 lines replaced", [(unpicked, [{"sku": f"NEW{n:017}", "quantity": 999_999} for n in range(999)])])
-check("5,000 orders", [shuffled([item("TEA"), item("JAM"), bundle(3)]) for _ in range(5000)])
+check_accepted("999 lines replaced", [(unpicked, [{"sku": f"NEW{n:017}", "quantity": 999_999} for n in range(999)])])
+check_accepted("5,000 orders", [shuffled([item("TEA"), item("JAM"), bundle(3)]) for _ in range(5000)])
 
-
-def halved(entries):
-    """Returns the request with half of each line's units, so that it runs into the picks."""
-    return [
-        {**entry, "components": halved(entry["components"])} if "components" in entry else {**entry, "quantity": entry["quantity"] // 2 + 1}
-        for entry in entries
-    ]
-
-
-def short(pairs):
-    current, requested = shuffled(pairs)
-    return current, halved(requested)
-
-
+# With --nearest, the same shapes are asked for less than is picked.
 check_nearest("999 lines of one SKU", [short([item("TEA") for _ in range(999)])])
 check_nearest("one bundle of 998", [short([bundle(998)])])
 check_nearest("499 bundles of 1", [short([bundle(1) for _ in range(499)])])
@@ -148,14 +155,6 @@ check_nearest("a bundle of 500 SKUs among 499", [([{"sku": "KIT", "quantity": 1,
 
 taken = {"sku": "OAT", "quantity": 2, "picked": 2}, {"sku": "OAT", "quantity": 1}
 check_nearest("2,000 orders", [shuffled([taken, item("JAM"), bundle(3)]) for _ in range(2000)])
-
-
-def padded(entries):
-    """Returns the request with 99 lines at 0 before each of its own."""
-    zeros = [{"sku": "MUG", "quantity": 0}] * 99
-    inner = [{**entry, "components": padded(entry["components"])} if "components" in entry else entry for entry in entries]
-    return [line for entry in inner for line in zeros + [entry]]
-
 
 # There's no limit on lines at 0, and they change neither the records nor the report.
 current, requested = shuffled([bundle(36) for _ in range(27)])
