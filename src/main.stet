@@ -8,6 +8,7 @@ import tasks
 import ./comparison { Comparison, Request }
 import ./input
 import ./order { loosens_a_bundle }
+import ./out_file
 import ./report
 
 // Works out the records that amend each order, and compares them with the old writer's.
@@ -20,7 +21,6 @@ data Options {
 Options is cli.Cli { requests as "REQUESTS", out as "--out FILE" }
 
 const some_unmet: u8 = 1
-const out_is_source = "--out is the file of requests"
 
 type Failure = bad_input(Text) | comparison_failed(Text) | save_failed(Text) | report_lost(Text)
 
@@ -39,58 +39,31 @@ claim before save_records(_, saved) {
   }
 }
 
-fn read_requests(options: Options) -> List<Request> {
+// The requests, and the bytes that they were read from.
+data Input { requests: List<Request>, bytes: List<u8> }
+
+fn read_input(source: Path?) -> Input {
+  bytes = io.reader_or_stdin(source).read_all()
+  Input { requests: input.parse_requests(bytes), bytes }
+}
+
+// Returns the requests, unless they or --out are wrong. Where several things are, the sequence of
+// these steps decides which one is reported.
+fn checked_requests(options: Options) -> List<Request> {
   {
-    if options.out is some(out) and is_report_place(out.path()) {
-      fail Failure.bad_input("--out is where the report goes")
-    }
-
-    // This comes first, since what's left of standard input may not be JSON at all.
-    from = options.requests.path()
-    if options.out is some(out) and is_redirected_source(out.path(), from) {
-      fail Failure.bad_input(out_is_source)
-    }
-
-    source = io.reader_or_stdin(from).read_all()
-    requests = input.parse_requests(source) catch e { fail Failure.bad_input(e.message) }
-    if options.out is some(out) and is_source(out.path(), from, source) {
-      fail Failure.bad_input(out_is_source)
-    }
-
+    source = options.requests.path()
+    out = options.out else return read_input(source).requests
+    out_file.check_before_reading(out.path(), source)
+    Input { requests, bytes } = take read_input(source)
+    out_file.check_after_reading(out.path(), source, bytes)
     requests
-  } catch io.Error(e) {
-    fail Failure.bad_input("{e}")
+  } catch e {
+    fail Failure.bad_input(match e {
+      io.Error(reason) => "{reason}"
+      input.InvalidInput(invalid) => invalid.message
+      out_file.Clash(clash) => clash.message
+    })
   }
-}
-
-// True if `path` leads to the same place as standard output, unless that's /dev/null. /dev/tty is
-// a file of its own, but leads to the terminal.
-fn is_report_place(path: Path) -> Bool {
-  if is_null(path) { return false }
-  io.is_same_file(path, "/dev/stdout")
-    or (Terminal.is_terminal(:output) and io.is_same_file(path, "/dev/tty"))
-}
-
-fn is_null(path: Path) -> Bool { io.is_same_file(path, "/dev/null") }
-
-// True if the requests are to come from standard input, and `path` is the ordinary file behind it.
-fn is_redirected_source(path: Path, from: Path?) -> Bool {
-  if from is some(named) and not io.is_same_file(named, path) { return false }
-  io.stat(path) is some(stat) and stat.kind == :file and io.is_same_file(path, "/dev/stdin")
-}
-
-// True if `path` is the file that `contents` were read from. What comes through a pipe has no path
-// to compare, so a file with just those bytes counts too.
-fn is_source(path: Path, from: Path?, contents: [u8]) -> Bool {
-  if from is some(named) and io.is_same_file(named, path) { return true }
-  holds(path, contents)
-}
-
-fn holds(path: Path, contents: [u8]) -> Bool {
-  io.stat(path) is some(stat)
-    and stat.kind == :file
-    and stat.size == contents.size
-    and io.read(path) == contents
 }
 
 fn compare_all(requests: [Request], allows_partial: Bool) -> List<Comparison> {
@@ -103,27 +76,18 @@ fn compare_all(requests: [Request], allows_partial: Bool) -> List<Comparison> {
 }
 
 fn save_records(path: Path, comparisons: [Comparison]) {
-  {
-    if is_null(path) { return }  // A save only knows it by that one name.
+  var records = ""
+  for compared in comparisons {
+    for record in compared.new_writer.records { records.add("{record}\n") }
+  }
 
-    var records = ""
-    for compared in comparisons {
-      for record in compared.new_writer.records { records.add("{record}\n") }
-    }
-
-    earlier = io.stat(path)
-    io.save_or_print(path, add => add(records)) catch e {
-      // A save can still fail once it has replaced the file, as it syncs the folder.
-      if io.stat(path) == earlier or not holds(path, records) { fail e }
-      Log.line("amend: the records were saved, but a power cut could undo that: {e}")
-    }
-  } catch e {
+  out_file.save(path, records) catch e {
     fail Failure.save_failed("couldn't save the records: {e}")
   }
 }
 
 fn run(options: Options) -> u8 {
-  comparisons = compare_all(read_requests(options), options.nearest)
+  comparisons = compare_all(checked_requests(options), options.nearest)
   if options.out is some(out) { save_records(out.path(), comparisons) }
   io.write_stdout(report.text(comparisons, options.nearest)) catch e {
     saved = if options.out is none { "" } else { "the records were saved, but " }
