@@ -20,7 +20,15 @@ data Options {
 
 Options is cli.Cli { requests as "REQUESTS", out as "--out FILE" }
 
-const some_unmet: u8 = 1
+// Scripts rely on these numbers, which README.md explains.
+table ExitCode      | number: u8 {
+  all_met           | 0
+  some_unmet        | 1
+  bad_input         | 2
+  save_failed       | 3
+  comparison_failed | 4
+  report_lost       | 5
+}
 
 type Failure = bad_input(Text) | comparison_failed(Text) | save_failed(Text) | report_lost(Text)
 
@@ -86,7 +94,7 @@ fn save_records(path: Path, comparisons: [Comparison]) {
   }
 }
 
-fn run(options: Options) -> u8 {
+fn run(options: Options) -> ExitCode {
   comparisons = compare_all(checked_requests(options), options.nearest)
   if options.out is some(out) { save_records(out.path(), comparisons) }
   io.write_stdout(report.text(comparisons, options.nearest)) catch e {
@@ -94,11 +102,15 @@ fn run(options: Options) -> u8 {
     fail Failure.report_lost("{saved}the report is incomplete: {e}")
   }
 
-  if comparisons.any(compared => compared.decision is not :accepted(_)) { some_unmet } else { 0 }
+  if comparisons.any(compared => compared.decision is not :accepted(_)) {
+    :some_unmet
+  } else {
+    :all_met
+  }
 }
 
-fn report_error(exit_code: u8, message: Str) -> u8 {
-  io.report(exit_code, "amend: {system.unquoted_line(message)}")
+fn report_error(exit_code: ExitCode, message: Str) -> u8 {
+  io.report(exit_code.number, "amend: {system.unquoted_line(message)}")
 }
 
 // True if the options had no --out, or they weren't read and no argument could be one.
@@ -113,7 +125,8 @@ spec fn had_no_out() -> Bool {
 }
 
 fn main() -> u8 {
-  // The exit code says whether the records were saved.
+  // The exit code says whether the records were saved. These claims spell the numbers as a script
+  // does, so that they check the table too.
   claim if save_records returned _ { result is 0 | 1 | 5 }
   claim (result == 3) == (save_records failed _)
   claim result is 2 | 4 or save_records called or had_no_out()
@@ -126,15 +139,15 @@ fn main() -> u8 {
 
     // After 0, a script would send the records that an earlier run left in its file.
     has_out = Env.args().any(arg => arg == "--out" or arg.starts_with("--out="))
-    return if has_out { 2 } else { exit_code }
+    return if has_out { ExitCode.bad_input.number } else { exit_code }
   }
 
-  run(options) catch failure {
+  run(options).number catch failure {
     match failure {
-      :bad_input(message) => report_error(2, message)
-      :save_failed(message) => report_error(3, message)
-      :comparison_failed(message) => report_error(4, message)
-      :report_lost(message) => report_error(5, message)
+      :bad_input(message) => report_error(:bad_input, message)
+      :save_failed(message) => report_error(:save_failed, message)
+      :comparison_failed(message) => report_error(:comparison_failed, message)
+      :report_lost(message) => report_error(:report_lost, message)
     }
   }
 }
