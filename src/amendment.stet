@@ -42,14 +42,18 @@ spec fn meets(edits: [Edit], current: [Line], requested: [Line]) -> Bool {
 // is none if the line was to be removed.
 pub data Refusal { index: Size, wanted: Quantity? }
 
-pub type Decision = accepted(Amendment) | partial(Partial) | refused(List<Refusal>)
+pub type Decision =
+  | accepted(Amendment)
+  | partial(Partial)
+  | refused(List<Refusal>)
+  | no_nearest(List<Refusal>)  // refused, since the nearest order wouldn't fit the records
 
 // The amendment whose records are to go out, if there is one.
 pub fn Decision.amendment(self) -> read Amendment? {
   match self {
     :accepted(amendment) => amendment
     :partial(partial) => partial.amendment
-    :refused(_) => none
+    :refused(_) | :no_nearest(_) => none
   }
 }
 
@@ -94,7 +98,7 @@ pub fn decide(current: Order, requested: Order) -> Decision {
   spec best = score.best_score(blocks_of(current.lines), blocks_of(requested.lines))
   claim match result {
     :accepted(amendment) => amendment.edits.size <= best.records
-    :partial(_) => false
+    :partial(_) | :no_nearest(_) => false
     :refused(refusals) => refusals.size == best.refusals > 0
   }
 

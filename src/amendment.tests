@@ -111,7 +111,7 @@ fn expect_best(current: [Entry], requested: [Entry]) {
   best = best_score(current, requested)
   match decide(generated_order(current, true), generated_order(requested, false)) {
     :accepted(amendment) => expect best == Score { refusals: 0, records: amendment.edits.size }
-    :partial(_) => panic("only `decide_nearest` gives a partial order")
+    :partial(_) | :no_nearest(_) => panic("only `decide_nearest` looks for a nearest order")
     :refused(refusals) => expect refusals.size == best.refusals
   }
 }
@@ -145,6 +145,12 @@ fn nearest_decision(current: Str, requested: Str) -> Decision {
   decide_nearest(order_of(current), order_of(requested))
 }
 
+// The same changes are refused as when no nearest order is looked for.
+fn expect_no_nearest(current: Str, requested: Str) {
+  expect decision(current, requested) is :refused(refusals)
+    and nearest_decision(current, requested) == :no_nearest(refusals)
+}
+
 test "a request that would be refused gets the nearest order" {
   expect nearest_decision("TEA:5/3 JAM:1 TV:1", "TEA:2 JAM:4") is :partial(partial)
     and partial.amendment.final.lines == lines("TEA:3/3 JAM:4")
@@ -161,12 +167,12 @@ test "a nearest order may have 999 lines, and the request is refused if it would
   expect nearest_decision("TEA:5/3", "JAM:1 ".repeat(998)) is :partial(partial)
     and partial.amendment.final.lines.size == 999
   too_many = "JAM:1 ".repeat(999)
-  expect nearest_decision("TEA:5/3", too_many) == decision("TEA:5/3", too_many)
+  expect_no_nearest("TEA:5/3", too_many)
 }
 
 test "so is one with too many units on a line, but not for a pair that wasn't made" {
   current = "*K:1 +M:700000/700000"
   requested = "*K:1 +M:500000 +M:500000"
-  expect nearest_decision(current, requested) == decision(current, requested)
+  expect_no_nearest(current, requested)
   expect nearest_decision("{current} +N:1/1", "{requested} *K:1 +M:700000") is :partial(_)
 }

@@ -31,7 +31,8 @@ pub type Comparison {
       and partial.requested == @request.requested
       and @new_writer.records.size == partial.amendment.edits.size
       and @new_writer.final == partial.amendment.final
-    :refused(_) => @new_writer.records.is_empty() and @new_writer.final == @request.current
+    :refused(_) | :no_nearest(_) =>
+      @new_writer.records.is_empty() and @new_writer.final == @request.current
   }
 
   claim @new_writer.canceled_picks == 0

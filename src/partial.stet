@@ -41,18 +41,18 @@ pub fn decide_nearest(current: Order, requested: Order) -> Decision {
     :partial(partial) => decide(current, requested) is :refused(_)
       and partial.amendment.current == current
       and partial.requested == requested
-    else => result == decide(current, requested)
+    :no_nearest(refusals) => decide(current, requested) == :refused(refusals)
+    :accepted(_) => result == decide(current, requested)
+    :refused(_) => false
   }
 
   claim never panics except ["deep recursion"]
   claim terminates
 
   decision = decide(current, requested)
-  if decision is :refused(_) and Partial.of(current, requested) is some(partial) {
-    return :partial(partial)
-  }
-
-  decision
+  :refused(refusals) = decision else return decision
+  partial = Partial.of(current, requested) else return :no_nearest(refusals)
+  :partial(partial)
 }
 
 // Returns none if the nearest order would have too many lines, or too many units on one.

@@ -11,7 +11,7 @@ fn status(compared: Comparison) -> Status {
   match compared.decision {
     :accepted(accepted) => if accepted.edits.is_empty() { :unchanged } else { :amended }
     :partial(_) => :partial
-    :refused(_) => :refused
+    :refused(_) | :no_nearest(_) => :refused
   }
 }
 
@@ -19,7 +19,7 @@ pub fn text(comparisons: [Comparison], allows_partial: Bool = false) -> Text {
   var output = ""
   for compared in comparisons {
     output.add("Order {compared.request.id}: {status(compared).name}\n")
-    for line in details(compared, allows_partial) { output.add("  {line}\n") }
+    for line in details(compared) { output.add("  {line}\n") }
     output.add("\n")
   }
 
@@ -30,15 +30,16 @@ pub fn text(comparisons: [Comparison], allows_partial: Bool = false) -> Text {
   output + "{count_text(comparisons.size, "order")}: {totals.join(", ")}\n"
 }
 
-fn details(compared: Comparison, allows_partial: Bool) -> List<Text> {
+fn details(compared: Comparison) -> List<Text> {
   var lines = match compared.decision {
     :accepted(_) => copy compared.new_writer.records
     :partial(partial) =>
       compared.new_writer.records + returns_text(partial.returns, partial.amendment.final)
-    :refused(refusals) => refusals.map(refusal => refusal_text(compared.request.current, refusal))
+    :refused(refusals) | :no_nearest(refusals) =>
+      refusals.map(refusal => refusal_text(compared.request.current, refusal))
   }
 
-  if allows_partial and compared.decision is :refused(_) {
+  if compared.decision is :no_nearest(_) {
     lines.push("No nearest order: it would pass 999 lines, or 999999 on a line")
   }
 

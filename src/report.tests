@@ -158,7 +158,7 @@ test "whichever limit it met, a refusal under --nearest says so right after its 
   is_explained = allows_partial and edge.is_past
   expect lines.count(line => line == no_nearest) == Int(is_explained)
   if is_explained {
-    expect compared.decision is :refused(refusals) and lines[1 + refusals.size] == no_nearest
+    expect compared.decision is :no_nearest(refusals) and lines[1 + refusals.size] == no_nearest
   }
 }
 

@@ -17,7 +17,7 @@ test "every accepted order's records are saved, wherever the refused ones are" (
       :accepted(accepted) => for record in records.encode("A{at}", accepted.edits) {
         expected.add("{record}\n")
       }
-      :partial(_) => panic("only `decide_nearest` gives a partial order")
+      :partial(_) | :no_nearest(_) => panic("only `decide_nearest` looks for a nearest order")
       :refused(_) => exit_code = 1
     }
   }
