@@ -7,6 +7,9 @@ import ./records
 
 pub data Request { id: OrderId, current: Order, requested: Order }
 
+// What a request gets if it can't be met: a refusal, or with --nearest, the nearest order.
+pub type Mode = exact | nearest
+
 // One writer's records, and what the old reader made of them.
 pub data Trial { records: List<Text>, final: Order, canceled_picks: Size }
 
@@ -42,6 +45,9 @@ pub type Comparison {
     loosens_a_bundle(@request.current.lines, @request.requested.lines)
   }
 
+// All of a run's comparisons, with the one mode in which they were made.
+pub type Batch { pub readonly mode: Mode, pub readonly comparisons: List<Comparison> }
+
 // The old programs and the new one don't agree, or Python didn't answer. No input should cause it.
 pub data ComparisonFailed { id: OrderId, reason: Text }
 
@@ -57,15 +63,17 @@ spec fn was_read(request: Request, tried: Trial) -> Bool {
   }
 }
 
-pub fn Comparison.of(request: Request, allows_partial: Bool = false) -> Comparison {
+pub fn Batch.of(requests: [Request], mode: Mode) -> Batch {
+  Batch { mode, comparisons: requests.map(request => Comparison.of(request, mode)) }
+}
+
+fn Comparison.of(request: Request, mode: Mode) -> Comparison {
   claim if succeeds { result.request == request }
   claim if succeeds {
-    result.decision
-      == if allows_partial {
-        amendment.decide_nearest(request.current, request.requested)
-      } else {
-        amendment.decide(request.current, request.requested)
-      }
+    result.decision == match mode {
+      :exact => amendment.decide(request.current, request.requested)
+      :nearest => amendment.decide_nearest(request.current, request.requested)
+    }
   }
 
   claim if succeeds and same_goods(request.current.lines, request.requested.lines) {
@@ -86,7 +94,7 @@ pub fn Comparison.of(request: Request, allows_partial: Bool = false) -> Comparis
     was_read(request, result.new_writer) and was_read(request, result.old_writer)
   }
 
-  (decision, new_records) = write(request, allows_partial)
+  (decision, new_records) = write(request, mode)
   expected = if decision.amendment() is some(made) { made.final } else { request.current }
   new_writer = trial(request, new_records)
   if new_writer.final != expected or new_writer.canceled_picks > 0 {
@@ -106,13 +114,12 @@ pub fn Comparison.of(request: Request, allows_partial: Bool = false) -> Comparis
 
 // All of the new writer's work. The old programs can't make this claim, since an exception in
 // Python is a panic here.
-fn write(request: Request, allows_partial: Bool) -> (Decision, List<Text>) {
+fn write(request: Request, mode: Mode) -> (Decision, List<Text>) {
   claim never panics except ["deep recursion"]
 
-  decision = if allows_partial {
-    amendment.decide_nearest(request.current, request.requested)
-  } else {
-    amendment.decide(request.current, request.requested)
+  decision = match mode {
+    :exact => amendment.decide(request.current, request.requested)
+    :nearest => amendment.decide_nearest(request.current, request.requested)
   }
 
   written = if decision.amendment() is some(made) {

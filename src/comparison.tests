@@ -2,9 +2,14 @@
 import ./legacy { FinalOrder }
 import ./samples { Entries, generated_order, lines, order_of }
 
-fn compare(current: Str, requested: Str, allows_partial: Bool = false) -> Comparison {
+fn compare(current: Str, requested: Str, mode: Mode = :exact) -> Comparison {
   request = Request { id: "A1", current: order_of(current), requested: order_of(requested) }
-  Comparison.of(request, allows_partial)
+  Comparison.of(request, mode)
+}
+
+// A batch of like orders, for the cost of comparing one.
+pub fn repeated_batch(request: Request, mode: Mode, orders: Size) -> Batch {
+  Batch { mode, comparisons: List.filled(orders, Comparison.of(request, mode)) }
 }
 
 test "both writers reach the requested goods, and only the new one keeps the picks" {
@@ -39,7 +44,7 @@ test "the old reader agrees on any request" (
     requested: generated_order(requested, false),
   }
 
-  both = Comparison.of(request)
+  both = Comparison.of(request, :exact)
   expect both.new_writer.final.picked_units() == request.current.picked_units()
   expect both.old_writer.canceled_picks == request.current.picked_units()
   expect both.new_writer.final.has_same_goods(both.old_writer.final)
@@ -66,7 +71,7 @@ test "so does an old writer that gives other goods, or no answer" {
 }
 
 test "a partial order's records reach the nearest order, and the old writer's the requested one" {
-  both = compare("TEA:5/3", "TEA:2 JAM:1", allows_partial: true)
+  both = compare("TEA:5/3", "TEA:2 JAM:1", :nearest)
   expect both.new_writer.final == order_of("TEA:3/3 JAM:1") and both.new_writer.records.size == 2
   expect both.old_writer.final == order_of("TEA:2 JAM:1")
 }
@@ -79,5 +84,5 @@ test "a reader that doesn't reach the nearest order stops a partial one" {
       :ok(:applied(FinalOrder { lines: lines("TEA:3/3"), canceled_picks: 1 })),
     )
   )
-  expect compare("TEA:5/3", "TEA:2", allows_partial: true) fails ComparisonFailed { id: "A1", .. }
+  expect compare("TEA:5/3", "TEA:2", :nearest) fails ComparisonFailed { id: "A1", .. }
 }

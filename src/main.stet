@@ -5,7 +5,7 @@ import cli
 import io
 import system
 import tasks
-import ./comparison { Comparison, Request }
+import ./comparison { Batch, Mode, Request }
 import ./input
 import ./order { loosens_a_bundle }
 import ./out_file
@@ -19,6 +19,10 @@ data Options {
 }
 
 Options is cli.Cli { requests as "REQUESTS", out as "--out FILE" }
+
+fn Options.mode(self) -> Mode {
+  if @nearest { :nearest } else { :exact }
+}
 
 // Scripts rely on these numbers, which README.md explains.
 table ExitCode      | number: u8 {
@@ -42,7 +46,7 @@ claim never uses files except [files.read, save_records]
 
 // No records that are saved leave an order with a loose item in place of a bundle.
 claim before save_records(_, saved) {
-  every compared in saved {
+  every compared in saved.comparisons {
     not loosens_a_bundle(compared.request.current.lines, compared.new_writer.final.lines)
   }
 }
@@ -74,18 +78,20 @@ fn checked_requests(options: Options) -> List<Request> {
   }
 }
 
-fn compare_all(requests: [Request], allows_partial: Bool) -> List<Comparison> {
+fn compare_all(requests: [Request], mode: Mode) -> Batch {
   // Every request is answered, in its turn.
-  claim if succeeds { result.map(compared => compared.request) == requests }
+  claim if succeeds {
+    result.comparisons.map(compared => compared.request) == requests
+  }
 
-  requests.map(request => Comparison.of(request, allows_partial)) catch e {
+  Batch.of(requests, mode) catch e {
     fail Failure.comparison_failed("order {e.id}: {e.reason}, so no records were saved")
   }
 }
 
-fn save_records(path: Path, comparisons: [Comparison]) {
+fn save_records(path: Path, batch: Batch) {
   var records = ""
-  for compared in comparisons {
+  for compared in batch.comparisons {
     for record in compared.new_writer.records { records.add("{record}\n") }
   }
 
@@ -95,18 +101,15 @@ fn save_records(path: Path, comparisons: [Comparison]) {
 }
 
 fn run(options: Options) -> ExitCode {
-  comparisons = compare_all(checked_requests(options), options.nearest)
-  if options.out is some(out) { save_records(out.path(), comparisons) }
-  io.write_stdout(report.text(comparisons, options.nearest)) catch e {
+  batch = compare_all(checked_requests(options), options.mode())
+  if options.out is some(out) { save_records(out.path(), batch) }
+  io.write_stdout(report.text(batch)) catch e {
     saved = if options.out is none { "" } else { "the records were saved, but " }
     fail Failure.report_lost("{saved}the report is incomplete: {e}")
   }
 
-  if comparisons.any(compared => compared.decision is not :accepted(_)) {
-    :some_unmet
-  } else {
-    :all_met
-  }
+  are_all_met = batch.comparisons.all(compared => compared.decision is :accepted(_))
+  if are_all_met { :all_met } else { :some_unmet }
 }
 
 fn report_error(exit_code: ExitCode, message: Str) -> u8 {

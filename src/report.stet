@@ -1,7 +1,7 @@
 // Words the comparisons for people: each order's records or refused changes, and how the two
 // writers did.
 import ./amendment { Refusal }
-import ./comparison { Comparison, Trial }
+import ./comparison { Batch, Comparison, Trial }
 import ./nearest { Return }
 import ./order { Goods, Group, Order }
 
@@ -15,7 +15,8 @@ fn status(compared: Comparison) -> Status {
   }
 }
 
-pub fn text(comparisons: [Comparison], allows_partial: Bool = false) -> Text {
+pub fn text(batch: Batch) -> Text {
+  comparisons = batch.comparisons
   var output = ""
   for compared in comparisons {
     output.add("Order {compared.request.id}: {status(compared).name}\n")
@@ -23,7 +24,8 @@ pub fn text(comparisons: [Comparison], allows_partial: Bool = false) -> Text {
     output.add("\n")
   }
 
-  totals = Status.all.filter(counted => allows_partial or counted != :partial).map(counted => {
+  possible = Status.all.filter(counted => counted != :partial or batch.mode == :nearest)
+  totals = possible.map(counted => {
     "{comparisons.count(compared => status(compared) == counted)} {counted.name}"
   })
 

@@ -1,12 +1,11 @@
 import random
-import ./comparison { Request }
+import ./comparison { Mode, Request, repeated_batch }
 import ./order { Line }
 import ./samples { Entries, Name, drawn_order, generated_order, order_of }
 
-fn report(current: Str, requested: Str) -> Text {
-  text([
-    Comparison.of(Request { id: "A1", current: order_of(current), requested: order_of(requested) }),
-  ])
+fn report(current: Str, requested: Str, mode: Mode = :exact) -> Text {
+  request = Request { id: "A1", current: order_of(current), requested: order_of(requested) }
+  text(Batch.of([request], mode))
 }
 
 test "an amended order shows its records" {
@@ -44,13 +43,11 @@ test "a refused order shows each refused change, and how the final orders differ
     """
 }
 
-expect text([]) == "0 orders: 0 amended, 0 unchanged, 0 refused\n"
-expect text([], allows_partial: true) == "0 orders: 0 amended, 0 unchanged, 0 partial, 0 refused\n"
+expect text(Batch.of([], :exact)) == "0 orders: 0 amended, 0 unchanged, 0 refused\n"
+expect text(Batch.of([], :nearest)) == "0 orders: 0 amended, 0 unchanged, 0 partial, 0 refused\n"
 
 test "a partial order shows its records, and then what's to come back" {
-  current = order_of("TEA:5/3 *KIT:1 +MUG:2/2")
-  request = Request { id: "A1", current, requested: order_of("TEA:2 *KIT:1") }
-  expect text([Comparison.of(request, allows_partial: true)], allows_partial: true) == """
+  expect report("TEA:5/3 *KIT:1 +MUG:2/2", "TEA:2 *KIT:1", :nearest) == """
     Order A1: partial
       A1          0001Q001LTEA                 000003
       To come back: TEA x1
@@ -104,9 +101,9 @@ fn take_return(edit bundles: List<Shelved>, words: [Str]) {
 }
 
 fn expect_returns_leave_request(current: Order, requested: Order) {
-  compared = Comparison.of(Request { id: "A1", current, requested }, allows_partial: true)
-  var bundles = shelved(compared.new_writer.final.lines)
-  for line in text([compared], allows_partial: true).lines() {
+  batch = Batch.of([Request { id: "A1", current, requested }], :nearest)
+  var bundles = shelved(batch.comparisons[0].new_writer.final.lines)
+  for line in text(batch).lines() {
     if line.strip_prefix("  To come back: ") is some(back) {
       take_return(edit bundles, back.words().list())
     }
@@ -145,26 +142,27 @@ table Edge       | current: Str                  | requested: Text              
 
 test "whichever limit it met, a refusal under --nearest says so right after its refused changes" {
   edge = each(Edge.all)
-  allows_partial = each(false, true)
+  mode = each(Mode.all)
   request = Request {
     id: "A1",
     current: order_of(edge.current),
     requested: order_of(edge.requested),
   }
 
-  compared = Comparison.of(request, allows_partial)
-  lines = text([compared], allows_partial).lines()
+  batch = Batch.of([request], mode)
+  lines = text(batch).lines()
   no_nearest = "  No nearest order: it would pass 999 lines, or 999999 on a line"
-  is_explained = allows_partial and edge.is_past
+  is_explained = mode == :nearest and edge.is_past
   expect lines.count(line => line == no_nearest) == Int(is_explained)
   if is_explained {
-    expect compared.decision is :no_nearest(refusals) and lines[1 + refusals.size] == no_nearest
+    expect batch.comparisons[0].decision is :no_nearest(refusals)
+      and lines[1 + refusals.size] == no_nearest
   }
 }
 
 test "thousands of orders or records have no separator" {
   request = Request { id: "A1", current: order_of("TEA:1"), requested: order_of("TEA:2") }
-  expect text(List.filled(1200, Comparison.of(request)))
+  expect text(repeated_batch(request, :exact, 1200))
     .ends_with("\n1200 orders: 1200 amended, 0 unchanged, 0 refused\n")
 
   replaced = report("TEA:1 ".repeat(500), "JAM:1 ".repeat(500))
@@ -174,15 +172,12 @@ test "thousands of orders or records have no separator" {
 
 type Thousands = Int where 1000 <= it <= 300_000
 
-test "whatever the sizes, no number in the report has a separator" (
-  units: Thousands,
-  allows_partial: Bool,
-) {
+test "whatever the sizes, no number in the report has a separator" (units: Thousands, mode: Mode) {
   held = "TEA:{3 * units}/{2 * units}"
   current = order_of("{held} *KIT:{units} +{held}")
   request = Request { id: "A1", current, requested: order_of("TEA:{units} *KIT:{units}") }
   orders = 1 + units % 2000
-  shown = text(List.filled(orders, Comparison.of(request, allows_partial)), allows_partial)
+  shown = text(repeated_batch(request, mode, orders))
   for at in 1..shown.size - 1 {
     if shown[at] == ',' {
       expect not (shown[at - 1].is_digit() and shown[at + 1].is_digit())
