@@ -6,8 +6,8 @@ import ./order { lines_of, picks_in_bundle, picks_of, units_of }
 import ./plan { Change, is_nested, is_under, is_well_formed, lines_after, lines_before, lines_kept }
 
 // The lines whose picks count together: those of one SKU among the loose items, or in one bundle.
-// `bundle` is the position in the plan of that bundle's own change.
-pub data Pile { sku: Sku, kind: Kind, bundle: Int? }
+// `bundle_row` is the index of that bundle's own change in the plan, and so of its row.
+pub data Pile { sku: Sku, kind: Kind, bundle_row: Int? }
 
 // What becomes of one change. Its line ends up with `quantity` units, which may be none, or more
 // than a record can hold. A pile's first current line has all of the pile's units `to_come_back`.
@@ -113,7 +113,7 @@ fn piles_of(changes: [Change]) -> List<Pile> {
 
   var piles = List<Pile>(), bundle: Int? = none
   for at, change in changes {
-    invariant piles.size == at and bundle == if at > 0 { piles[at - 1].bundle } else { none }
+    invariant piles.size == at and bundle == if at > 0 { piles[at - 1].bundle_row } else { none }
     invariant if is_nested(changes) and at > 0 {
       any head in 0..at {
         (head == at - 1 or is_under(changes, at - 1, head))
@@ -127,7 +127,7 @@ fn piles_of(changes: [Change]) -> List<Pile> {
       bundle = if goods.kind == :bundle { at } else { none }
     }
 
-    piles.push(Pile { sku: goods.sku, kind: goods.kind, bundle })
+    piles.push(Pile { sku: goods.sku, kind: goods.kind, bundle_row: bundle })
   }
 
   piles
@@ -211,12 +211,12 @@ pub fn plan_of(rows: [Row]) -> List<Change>? {
   changes
 }
 
-// Picked units that weren't requested. `bundle` is the index of their bundle's own line in the
+// Picked units that weren't requested. `bundle_line` is the index of their bundle's own line in the
 // nearest order, or none for a loose item.
-pub data Return { sku: Sku, bundle: Int?, units: Int }
+pub data Return { sku: Sku, bundle_line: Int?, units: Int }
 
 pub spec fn units_back(listed: [Return], sku: Str, kind: Kind) -> Int {
-  listed.sum(back => if back.sku == sku and (back.bundle is none) == (kind == :item) {
+  listed.sum(back => if back.sku == sku and (back.bundle_line is none) == (kind == :item) {
     back.units
   } else {
     0
@@ -225,10 +225,18 @@ pub spec fn units_back(listed: [Return], sku: Str, kind: Kind) -> Int {
 
 // A return from a bundle points to a bundle's own line, and that bundle holds those picked units.
 pub spec fn is_in_its_bundle(back: Return, lines: [Line]) -> Bool {
-  index = back.bundle else return true
+  index = back.bundle_line else return true
   lines.get(index) is some(line)
     and line.goods.kind == :bundle
     and 0 < back.units <= picks_in_bundle(lines, index, back.sku)
+}
+
+// Where a row's line is in the nearest order. A row with no units leaves no line, so only the
+// others above it count.
+fn line_index(rows: [Row], row_index: Int) -> Int {
+  proved require 0 <= row_index <= rows.size
+
+  rows[..row_index].count(above => above.quantity > 0)
 }
 
 pub fn returns_of(rows: [Row]) -> List<Return> {
@@ -244,8 +252,8 @@ pub fn returns_of(rows: [Row]) -> List<Return> {
 
     prove is_safe_row(rows, at)
     if row.to_come_back > 0 {
-      bundle = row.pile.bundle.map(head => rows[..head].count(above => above.quantity > 0))
-      back = Return { sku: row.pile.sku, bundle, units: row.to_come_back }
+      bundle_line = row.pile.bundle_row.map(head => line_index(rows, head))
+      back = Return { sku: row.pile.sku, bundle_line, units: row.to_come_back }
       proof return_is_in_its_bundle(rows, at, back)
       listed.push(back)
     }

@@ -54,7 +54,7 @@ fn details(compared: Comparison) -> List<Text> {
 fn returns_text(returns: [Return], amended: Order) -> List<Text> {
   if returns.is_empty() { return ["Nothing to come back"] }
   returns.map(back => {
-    place = if back.bundle is some(index) { " from {bundle_text(amended, index)}" } else { "" }
+    place = if back.bundle_line is some(index) { " from {bundle_text(amended, index)}" } else { "" }
     "To come back: {back.sku} x{back.units}{place}"
   })
 }

@@ -86,7 +86,7 @@ pub fn plan_text(changes: [Change]) -> Text {
 // Writes what's to come back as in "TEA:1 KIT.MUG:2".
 pub fn returns_text(returns: [Return], amended: [Line]) -> Text {
   words = returns.map(back => {
-    if back.bundle is some(index) {
+    if back.bundle_line is some(index) {
       "{amended[index].goods.sku}.{back.sku}:{back.units}"
     } else {
       "{back.sku}:{back.units}"

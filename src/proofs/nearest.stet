@@ -7,10 +7,12 @@ spec fn are_piles_of(piles: [Pile], changes: [Change]) -> Bool {
     pile.sku == changes[at].goods().sku
       and pile.kind == changes[at].goods().kind
       and match pile.kind {
-        :item => pile.bundle is none
-        :bundle => pile.bundle == at
-        :component => pile.bundle == (if at > 0 { piles[at - 1].bundle } else { none })
-          and if is_nested(changes) { pile.bundle is some(head) and is_under(changes, at, head) }
+        :item => pile.bundle_row is none
+        :bundle => pile.bundle_row == at
+        :component => pile.bundle_row == (if at > 0 { piles[at - 1].bundle_row } else { none })
+          and if is_nested(changes) {
+            pile.bundle_row is some(head) and is_under(changes, at, head)
+          }
       }
   }
 }
@@ -100,11 +102,11 @@ spec fn is_safe_row(rows: [Row], at: Int) -> Bool {
     and row.pile.kind == row.change.goods().kind
     and (row.change is not :added(_) or row.quantity == 0 or row.quantity == row.change.wanted())
     and match row.pile.kind {
-      :item => row.pile.bundle is none
-      :bundle => row.pile.bundle == at and row.to_come_back == 0
-      :component => row.pile.bundle is some(head)
+      :item => row.pile.bundle_row is none
+      :bundle => row.pile.bundle_row == at and row.to_come_back == 0
+      :component => row.pile.bundle_row is some(head)
         and 0 <= head < at
-        and rows[at - 1].pile.bundle == head
+        and rows[at - 1].pile.bundle_row == head
         and (row.change is :added(_) or rows[head].change is not :added(_))
         and (row.quantity == 0 or rows[head].quantity > 0)
     }
@@ -148,7 +150,7 @@ proof fn row_is_safe(rows: [Row], changes: [Change], piles: [Pile], at: Int) {
   claim is_safe_row(rows, at)
 
   sums_grow(changes, piles, piles[at], at + 1, changes.size)
-  if piles[at].kind == :component and piles[at].bundle is some(head) {
+  if piles[at].kind == :component and piles[at].bundle_row is some(head) {
     prove is_under(changes, at, head)
     if changes[head] is :removed(_) {
       nothing_is_wanted(changes, piles, piles[at], changes.size)
@@ -204,7 +206,7 @@ spec fn is_plan_of(changes: [Change], rows: [Row], end: Int) -> Bool {
     and has_no_orphans(lines_after(changes))
     and (every change in changes { not change.cancels_picks() })
     and if end > 0
-        and rows[end - 1].pile.bundle is some(head)
+        and rows[end - 1].pile.bundle_row is some(head)
         and rows.get(head) is some(bundle)
         and bundle.quantity > 0 {
           (lines_after(changes).last() is some(last) and last.goods.kind != :item)

@@ -81,13 +81,16 @@ spec fn is_plain(row: Row) -> Bool {
     and row.to_come_back >= 0
     and row.pile.sku == row.change.goods().sku
     and row.pile.kind == row.change.goods().kind
-    and (row.pile.kind == :item) == (row.pile.bundle is none)
+    and (row.pile.kind == :item) == (row.pile.bundle_row is none)
     and if row.change is :kept(line, wanted) { is_same_product(line.goods, wanted) }
 }
 
 proof fn rows_are_plain(rows: [Row]) {
   require is_finished(rows), is_well_formed(changes_in(rows))
-  claim every row in rows { is_plain(row) and 0 <= (row.pile.bundle else 0) < rows.size }
+  claim every row in rows {
+    is_plain(row) and 0 <= (row.pile.bundle_row else 0) < rows.size
+  }
+
   claim every row in rows {
     row.pile.kind != :bundle or row.quantity >= row.change.wanted()
   }
@@ -123,7 +126,7 @@ spec fn components_above(rows: [Row], sku: Str, end: Int) -> [Row] {
   rows.filter(
     row => row.pile.sku == sku
       and row.pile.kind == :component
-      and row.pile.bundle is some(head)
+      and row.pile.bundle_row is some(head)
       and 0 <= head < end
   )
 }
@@ -132,7 +135,7 @@ proof fn one_more_bundle(rows: [Row], sku: Sku, head: Int) {
   require 0 <= head <= 2 * max_lines
 
   spec above = units_in(components_above(rows, sku, head))
-  spec own = units_in(in_pile(rows, Pile { sku, kind: :component, bundle: head }))
+  spec own = units_in(in_pile(rows, Pile { sku, kind: :component, bundle_row: head }))
   claim units_in(components_above(rows, sku, head + 1)) == Units {
     held: above.held + own.held,
     wanted: above.wanted + own.wanted,
@@ -154,7 +157,7 @@ proof fn bundles_add_up(rows: [Row], sku: Sku, end: Int) {
   if end > 0 {
     bundles_add_up(rows, sku, end - 1)
     one_more_bundle(rows, sku, end - 1)
-    pile = Pile { sku, kind: :component, bundle: end - 1 }
+    pile = Pile { sku, kind: :component, bundle_row: end - 1 }
     prove is_nearest(rows, pile)
     own = units_in(in_pile(rows, pile))
     prove own.wanted >= 0 and own.picked >= 0

@@ -17,9 +17,9 @@ proof fn bundle_so_far(rows: [Row], head: Int, sku: Sku, end: Int) {
 
   spec index = lines_left(rows[..head]).size
   spec lines = lines_left(rows[..end])
-  spec own = in_pile(rows[..end], Pile { sku, kind: :component, bundle: head })
+  spec own = in_pile(rows[..end], Pile { sku, kind: :component, bundle_row: head })
   claim index < lines.size and lines[index].goods.kind == :bundle
-  claim if rows[end - 1].pile.bundle == head {
+  claim if rows[end - 1].pile.bundle_row == head {
     every at in index + 1..lines.size { lines[at].goods.kind == :component }
   }
 
@@ -33,7 +33,7 @@ proof fn bundle_so_far(rows: [Row], head: Int, sku: Sku, end: Int) {
 
 // A component's pile names a bundle's own row.
 proof fn head_is_bundle(rows: [Row], at: Int, head: Int) {
-  require are_safe(rows), 0 <= at < rows.size, rows[at].pile.bundle == head
+  require are_safe(rows), 0 <= at < rows.size, rows[at].pile.bundle_row == head
   claim 0 <= head <= at and rows[head].pile.kind == :bundle
   decreases at
 
@@ -43,14 +43,13 @@ proof fn head_is_bundle(rows: [Row], at: Int, head: Int) {
 proof fn return_is_in_its_bundle(rows: [Row], at: Int, back: Return) {
   require is_finished(rows), 0 <= at < rows.size
   require back.sku == rows[at].pile.sku, back.units == rows[at].to_come_back > 0
-  require back.bundle
-    == rows[at].pile.bundle.map(head => rows[..head].count(above => above.quantity > 0))
+  require back.bundle_line == rows[at].pile.bundle_row.map(head => line_index(rows, head))
   claim is_in_its_bundle(back, lines_left(rows))
 
   prove is_safe_row(rows, at)
 
   pile = rows[at].pile
-  if pile.bundle is some(head) {
+  if pile.bundle_row is some(head) {
     head_is_bundle(rows, at, head)
     own = in_pile(rows, pile)
 
