@@ -34,6 +34,11 @@ spec fn is_safe_throughout(lines: [Line], edits: [Edit]) -> Bool {
     and keeps_bundles(replayed(lines, earlier), last)
 }
 
+// The edits' numbers and positions fit the records' fields.
+spec fn fit_records(edits: [Edit]) -> Bool {
+  edits.size <= 2 * order.max_lines and every step in edits { step.index < order.max_lines }
+}
+
 spec fn meets(edits: [Edit], current: [Line], requested: [Line]) -> Bool {
   are_allowed(current, edits) and same_goods(replayed(current, edits), requested)
 }
@@ -114,11 +119,7 @@ pub fn decide(current: Order, requested: Order) -> Decision {
     every refusal in refusals { is_fair(refusal, current.lines, requested.lines) }
   }
 
-  // The edits fit the records' fields.
-  claim if result is :accepted(amendment) {
-    amendment.edits.size <= 2 * order.max_lines
-      and every step in amendment.edits { step.index < order.max_lines }
-  }
+  claim if result is :accepted(amendment) { fit_records(amendment.edits) }
 
   // No order stops the others in its file. The recursion only goes from a bundle to its components.
   claim never panics except ["deep recursion"]

@@ -111,23 +111,24 @@ pub fn draft(changes: [Change]) -> List<Row> {
 fn piles_of(changes: [Change]) -> List<Pile> {
   claim are_piles_of(result, changes)
 
-  var piles = List<Pile>(), bundle: Int? = none
+  var piles = List<Pile>(), bundle_row: Int? = none
   for at, change in changes {
-    invariant piles.size == at and bundle == if at > 0 { piles[at - 1].bundle_row } else { none }
+    invariant piles.size == at
+      and bundle_row == if at > 0 { piles[at - 1].bundle_row } else { none }
     invariant if is_nested(changes) and at > 0 {
       any head in 0..at {
         (head == at - 1 or is_under(changes, at - 1, head))
           and changes[head].goods().kind != :component
-          and bundle == if changes[head].goods().kind == :bundle { head } else { none }
+          and bundle_row == if changes[head].goods().kind == :bundle { head } else { none }
       }
     }
 
     goods = change.goods()
     if goods.kind != :component {
-      bundle = if goods.kind == :bundle { at } else { none }
+      bundle_row = if goods.kind == :bundle { at } else { none }
     }
 
-    piles.push(Pile { sku: goods.sku, kind: goods.kind, bundle_row: bundle })
+    piles.push(Pile { sku: goods.sku, kind: goods.kind, bundle_row })
   }
 
   piles

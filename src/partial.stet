@@ -18,9 +18,7 @@ pub type Partial {
     loosens_a_bundle(@amendment.current.lines, @requested.lines)
   }
 
-  // The edits fit the records' fields.
-  claim @amendment.edits.size <= 2 * order.max_lines
-    and every step in @amendment.edits { step.index < order.max_lines }
+  claim fit_records(@amendment.edits)
 
 // The lines hold every requested unit of the SKU. Their other units are picked, and are just those
 // that are to come back. This adds up the components of all bundles, and `nearest.draft` claims it
