@@ -36,7 +36,7 @@ spec fn is_safe_throughout(lines: [Line], edits: [Edit]) -> Bool {
 
 // The edits' numbers and positions fit the records' fields.
 spec fn fit_records(edits: [Edit]) -> Bool {
-  edits.size <= 2 * order.max_lines and every step in edits { step.index < order.max_lines }
+  edits.size <= plan.max_changes and every step in edits { step.index < order.max_lines }
 }
 
 spec fn meets(edits: [Edit], current: [Line], requested: [Line]) -> Bool {

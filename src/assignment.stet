@@ -7,7 +7,7 @@
 part proofs/assignment
 
 // This leaves room in an Int to add and subtract a few gains.
-const gain_limit = 1 << 56
+pub const gain_limit = 1 << 56
 pub type Gain = Int where 0 <= it < gain_limit
 
 // The gain of each pair, by row and then by column.

@@ -2,7 +2,7 @@
 import json { Json }
 import ./comparison { Request }
 import ./order { Goods, Line, Order, OrderId, Picked, Quantity, Sku, loosens_a_bundle, max_lines }
-import ./order { Kind, blocks_of }
+import ./order { Kind, blocks_of, max_quantity }
 
 data RequestJson { order: OrderId, current: List<CurrentLine>, requested: List<RequestedLine> }
 
@@ -17,7 +17,7 @@ data CurrentLine {
 data CurrentComponent { sku: Sku, quantity: Quantity, picked: Picked }
 
 // 0 means that the line isn't wanted. Such a line is dropped here, so no Order has one.
-type WantedUnits = Int where 0 <= it <= 999_999
+type WantedUnits = Int where 0 <= it <= max_quantity
 data RequestedLine { sku: Sku, quantity: WantedUnits, components: List<RequestedComponent>? }
 data RequestedComponent { sku: Sku, quantity: WantedUnits }
 

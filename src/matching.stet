@@ -10,7 +10,7 @@ import ./order { Kind, Line, Order, max_lines }
 import ./order {
   blocks_of, copies, goods_of, has_no_orphans, is_component_at, is_same_product, same_goods,
 }
-import ./plan { is_nested, is_under }
+import ./plan { is_nested, is_under, max_changes }
 import ./plan { Change, is_well_formed, leads_to, lines_after, lines_before, lines_kept, score_of }
 import ./score {
   Score, best_among, best_score, can_pair, line_count, pair_score, picked_lines, singly,
@@ -268,7 +268,7 @@ fn indexes_by_product(all: [Block]) -> Map<Product, List<Int>> {
 }
 
 // One line whose picks are canceled outweighs all the edits that an amendment can have.
-const cancellation_cost = 2 * max_lines + 1
+const cancellation_cost = max_changes + 1
 
 fn cost(changes: [Change]) -> Int {
   claim result == plan_cost(changes)

@@ -1,9 +1,11 @@
 // Turns a plan that may cancel picks into the nearest one that doesn't.
 part proofs/nearest, proofs/piles, proofs/returns
 
-import ./order { Goods, Kind, Line, Quantity, Sku, has_no_orphans, is_same_product, max_lines }
-import ./order { lines_of, picks_in_bundle, picks_of, units_of }
+import ./assignment { gain_limit }
+import ./order { Goods, Kind, Line, Quantity, Sku, has_no_orphans, is_same_product }
+import ./order { lines_of, max_quantity, picks_in_bundle, picks_of, units_of }
 import ./plan { Change, is_nested, is_under, is_well_formed, lines_after, lines_before, lines_kept }
+import ./plan { max_changes }
 
 // The lines whose picks count together: those of one SKU among the loose items, or in one bundle.
 // `bundle_row` is the index of that bundle's own change in the plan, and so of its row.
@@ -49,9 +51,9 @@ spec fn is_nearest(rows: [Row], pile: Pile) -> Bool {
 
 // The plan has to spare a pile's picks wherever some matching of its lines would.
 pub fn draft(changes: [Change]) -> List<Row> {
-  proved require changes.size <= 2 * max_lines
+  proved require changes.size <= max_changes
   claim changes_in(result) == changes
-  claim every row in result { 0 <= row.to_come_back <= 2 * max_lines * 999_999 }
+  claim every row in result { 0 <= row.to_come_back <= max_changes * max_quantity }
   claim if is_sound(changes) { are_safe(result) }
   claim if is_sound(changes) {
     every pile: Pile { is_nearest(result, pile) }
@@ -172,12 +174,16 @@ fn has_picked_component(changes: [Change], head: Int) -> Bool {
 }
 
 // One unit to come back outweighs all the records that an amendment can have.
-const return_cost = 2 * max_lines + 1
-pub const cost_limit = 1 << 54
+const return_cost = max_changes + 1
+
+// This has to be above every cost, as `cost` claims. It also has to be well under half of
+// `gain_limit`, since a pair of bundles gains this limit, plus a cost and a number of lines
+// (`nearest_gains`, in pairing.stet). A quarter meets both.
+pub const cost_limit = gain_limit / 4
 
 // What the nearest plan to this one costs, in units to come back and then in records.
 pub fn cost(changes: [Change]) -> Int {
-  proved require changes.size <= 2 * max_lines
+  proved require changes.size <= max_changes
   claim 0 <= result < cost_limit
 
   rows = draft(changes)
@@ -188,7 +194,7 @@ pub fn cost(changes: [Change]) -> Int {
 // Returns none if a line would have more units than a record can hold.
 pub fn plan_of(rows: [Row]) -> List<Change>? {
   proved require are_safe(rows)
-  claim (result is none) == rows.any(row => row.quantity > 999_999)
+  claim (result is none) == rows.any(row => row.quantity > max_quantity)
   claim if result is some(changes) { is_plan_of(changes, rows, rows.size) }
 
   var changes = List<Change>()

@@ -4,8 +4,9 @@ part contents, edits, proofs/contents
 
 // These limits are the widths of a record's fields (legacy/records.py).
 pub const max_lines = 999
-pub type Quantity = Int where 1 <= it <= 999_999
-pub type Picked = Int where 0 <= it <= 999_999
+pub const max_quantity = 999_999
+pub type Quantity = Int where 1 <= it <= max_quantity
+pub type Picked = Int where 0 <= it <= max_quantity
 pub type OrderId = Text where is_code(it, 12), "must be 1 to 12 ASCII characters, with no spaces"
 pub type Sku = Text where is_code(it, 20), "must be 1 to 20 ASCII characters, with no spaces"
 

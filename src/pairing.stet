@@ -5,7 +5,7 @@ part of matching
 // without canceling picks, they're paired so that the nearest plan to this one costs the least.
 pub fn plan_for_nearest(current: Order, requested: Order) -> List<Change> {
   claim leads_to(result, current.lines, requested.lines) and is_nested(result)
-  claim result.size <= 2 * max_lines
+  claim result.size <= max_changes
 
   proof blocks_are_whole(current.lines)
   proof blocks_are_whole(requested.lines)

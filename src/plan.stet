@@ -10,6 +10,10 @@ import ./score { Score }
 
 pub type Change = kept(line: Line, wanted: Goods) | removed(Line) | added(Goods)
 
+// A plan has at most one change for each current line and one for each requested line. No change
+// takes more than one edit, so this bounds an amendment's records too.
+pub const max_changes = 2 * max_lines
+
 pub fn Change.cancels_picks(self) -> Bool {
   match self {
     :kept(line, wanted) => wanted.quantity < line.picked

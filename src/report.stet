@@ -3,7 +3,7 @@
 import ./amendment { Refusal }
 import ./comparison { Batch, Comparison, Trial }
 import ./nearest { Return }
-import ./order { Goods, Group, Order }
+import ./order { Goods, Group, Order, max_lines, max_quantity }
 
 type Status = amended | unchanged | partial | refused
 
@@ -42,7 +42,7 @@ fn details(compared: Comparison) -> List<Text> {
   }
 
   if compared.decision is :no_nearest(_) {
-    lines.push("No nearest order: it would pass 999 lines, or 999999 on a line")
+    lines.push("No nearest order: it would pass {max_lines} lines, or {max_quantity} on a line")
   }
 
   lines.push("New writer: {trial_text(compared.new_writer)}")

@@ -23,9 +23,9 @@ spec data Sums { lines: Int, picked: Int, unpicked: Int, wanted: Int, cancels_pi
 spec fn sums(changes: [Change], piles: [Pile], pile: Pile, end: Int) -> Sums {
   decreases end
   claim 0 <= result.lines <= max(end, 0)
-  claim 0 <= result.picked <= result.lines * 999_999
-  claim -result.picked <= result.unpicked <= result.lines * 999_999
-  claim 0 <= result.wanted <= max(end, 0) * 999_999
+  claim 0 <= result.picked <= result.lines * max_quantity
+  claim -result.picked <= result.unpicked <= result.lines * max_quantity
+  claim 0 <= result.wanted <= max(end, 0) * max_quantity
   claim if result.cancels_picks { result.lines > 0 } else { result.picked <= result.wanted }
 
   if end <= 0 or end > changes.size or end > piles.size {
@@ -215,7 +215,7 @@ spec fn is_plan_of(changes: [Change], rows: [Row], end: Int) -> Bool {
 }
 
 proof fn one_more_row(before: [Change], after: [Change], rows: [Row], at: Int) {
-  require is_safe_row(rows, at), is_plan_of(before, rows, at), rows[at].quantity <= 999_999
+  require is_safe_row(rows, at), is_plan_of(before, rows, at), rows[at].quantity <= max_quantity
   require match rows[at].change {
     :kept(line, _) | :removed(line) => if Quantity.of(rows[at].quantity) is some(quantity) {
       after == before + [Change.kept(line, Goods { ..line.goods, quantity })]

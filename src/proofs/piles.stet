@@ -64,10 +64,10 @@ proof fn pile_is_nearest(rows: [Row], changes: [Change], piles: [Pile], pile: Pi
 
 // The rows came from `draft`, and records can hold them.
 pub spec fn is_finished(rows: [Row]) -> Bool {
-  rows.size <= 2 * max_lines
+  rows.size <= max_changes
     and are_safe(rows)
     and (every pile: Pile { is_nearest(rows, pile) })
-    and every row in rows { row.quantity <= 999_999 }
+    and every row in rows { row.quantity <= max_quantity }
 }
 
 pub spec fn lists_returns(listed: [Return], rows: [Row], sku: Str) -> Bool {
@@ -77,7 +77,7 @@ pub spec fn lists_returns(listed: [Return], rows: [Row], sku: Str) -> Bool {
 }
 
 spec fn is_plain(row: Row) -> Bool {
-  0 <= row.change.picked() <= row.quantity <= 999_999
+  0 <= row.change.picked() <= row.quantity <= max_quantity
     and row.to_come_back >= 0
     and row.pile.sku == row.change.goods().sku
     and row.pile.kind == row.change.goods().kind
@@ -132,7 +132,7 @@ spec fn components_above(rows: [Row], sku: Str, end: Int) -> [Row] {
 }
 
 proof fn one_more_bundle(rows: [Row], sku: Sku, head: Int) {
-  require 0 <= head <= 2 * max_lines
+  require 0 <= head <= max_changes
 
   spec above = units_in(components_above(rows, sku, head))
   spec own = units_in(in_pile(rows, Pile { sku, kind: :component, bundle_row: head }))
@@ -147,7 +147,7 @@ proof fn one_more_bundle(rows: [Row], sku: Sku, head: Int) {
 }
 
 proof fn bundles_add_up(rows: [Row], sku: Sku, end: Int) {
-  require 0 <= end <= 2 * max_lines, every pile: Pile { is_nearest(rows, pile) }
+  require 0 <= end <= max_changes, every pile: Pile { is_nearest(rows, pile) }
 
   spec units = units_in(components_above(rows, sku, end))
   claim units.held == units.wanted + units.back and 0 <= units.back <= units.picked

@@ -3,7 +3,7 @@ part of nearest
 
 // Each row that has units is one line.
 proof fn lines_are_counted(rows: [Row]) {
-  require every row in rows { row.quantity <= 999_999 }
+  require every row in rows { row.quantity <= max_quantity }
   claim lines_left(rows).size == rows.count(row => row.quantity > 0)
 
   if rows.size > 0 { lines_are_counted(rows[..rows.size - 1]) }
@@ -11,8 +11,8 @@ proof fn lines_are_counted(rows: [Row]) {
 
 // Among the lines of the rows above `end`, the bundle of the row at `head` has its pile's picks.
 proof fn bundle_so_far(rows: [Row], head: Int, sku: Sku, end: Int) {
-  require are_safe(rows), every row in rows { row.quantity <= 999_999 }
-  require 0 <= head < end <= rows.size <= 2 * max_lines
+  require are_safe(rows), every row in rows { row.quantity <= max_quantity }
+  require 0 <= head < end <= rows.size <= max_changes
   require rows[head].pile.kind == :bundle, rows[head].quantity > 0
 
   spec index = lines_left(rows[..head]).size
