@@ -7,7 +7,7 @@ import ./nearest { Return, Row, units_back }
 import ./order { Edit, Line, Order, Quantity }
 import ./order { are_allowed, has_no_orphans, keeps_bundles, keeps_picks, picked_total, replayed }
 import ./order { blocks_of, goods_of, is_same_product, same_goods }
-import ./order { lines_of, loosens_a_bundle, picks_of, units_of }
+import ./order { line_count_of, loosens_a_bundle, picks_of, units_of }
 import ./plan { Change, is_safe, leads_to, lines_after, lines_before, score_of }
 import ./score
 

@@ -98,7 +98,7 @@ fn search(gains: Gains, edit columns: [Column], row: Int) -> Int {
   claim is_stable(gains, columns) and are_placed(holders(columns), row)
   claim is_permutation(indexes(columns), indexes(old columns))
   claim is_searched(gains, columns, row, result)
-    and is_nearest(columns, result)
+    and has_least_distance(columns, result)
     and columns[result].holder is none
 
   start_search(gains, edit columns, row)
@@ -137,7 +137,7 @@ fn Column.surplus_for(self, row: [Gain]) -> Int { row[@index] - @price }
 fn bring_nearest(edit columns: [Column], at: Int) {
   proved require 0 <= at < columns.size
   claim any from in at..columns.size { columns == (old columns).swapped(at, from) }
-  claim is_nearest(columns, at)
+  claim has_least_distance(columns, at)
 
   var nearest = at, least = columns[at].distance
   for other in at..columns.size {
@@ -157,7 +157,7 @@ fn bring_nearest(edit columns: [Column], at: Int) {
 fn look_past(gains: Gains, edit columns: [Column], row: Int, at: Int, holder: Int) {
   proved require is_stable(gains, columns),
     is_searched(gains, columns, row, at),
-    is_nearest(columns, at)
+    has_least_distance(columns, at)
   proved require columns[at].holder == holder
   claim is_same_market(columns, old columns)
   claim is_searched(gains, columns, row, at + 1)

@@ -1,6 +1,6 @@
 // These tests call the real Python, except where `answer_next` stands in for it.
 import ./legacy { FinalOrder }
-import ./samples { Entries, generated_order, lines, order_of }
+import ./samples { Entries, generated_order, lines, order_of, picked_units }
 
 fn compare(current: Str, requested: Str, mode: Mode = :exact) -> Comparison {
   request = Request { id: "A1", current: order_of(current), requested: order_of(requested) }
@@ -45,8 +45,8 @@ test "the old reader agrees on any request" (
   }
 
   both = Comparison.of(request, :exact)
-  expect both.new_writer.final.picked_units() == request.current.picked_units()
-  expect both.old_writer.canceled_picks == request.current.picked_units()
+  expect picked_units(both.new_writer.final) == picked_units(request.current)
+  expect both.old_writer.canceled_picks == picked_units(request.current)
   expect both.new_writer.final.has_same_goods(both.old_writer.final)
     == (both.decision is :accepted(_))
 }

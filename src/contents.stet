@@ -43,12 +43,12 @@ pub proof fn same_goods_have_same_lines(a: [Line], b: [Line]) {
 // True if, for some SKU, `after` has both fewer bundles and more loose items than `before`.
 pub spec fn loosens_a_bundle(before: [Line], after: [Line]) -> Bool {
   any line in after {
-    lines_of(after, line.goods.sku, :bundle) < lines_of(before, line.goods.sku, :bundle)
-      and lines_of(after, line.goods.sku, :item) > lines_of(before, line.goods.sku, :item)
+    line_count_of(after, line.goods.sku, :bundle) < line_count_of(before, line.goods.sku, :bundle)
+      and line_count_of(after, line.goods.sku, :item) > line_count_of(before, line.goods.sku, :item)
   }
 }
 
-pub spec fn lines_of(lines: [Line], sku: Str, kind: Kind) -> Int {
+pub spec fn line_count_of(lines: [Line], sku: Str, kind: Kind) -> Int {
   goods_of(lines).count(goods => goods.sku == sku and goods.kind == kind)
 }
 
@@ -67,14 +67,14 @@ pub fn Order.loosened_bundle(self, requested: Order) -> Sku? {
 
   found = try requested.lines.first_where(line => {
     line.goods.kind == :item
-      and requested.count(line.goods.sku, :bundle) < @count(line.goods.sku, :bundle)
-      and requested.count(line.goods.sku, :item) > @count(line.goods.sku, :item)
+      and requested.count_lines(line.goods.sku, :bundle) < @count_lines(line.goods.sku, :bundle)
+      and requested.count_lines(line.goods.sku, :item) > @count_lines(line.goods.sku, :item)
   })
 
   found.goods.sku
 }
 
-pub fn Order.count(self, sku: Str, kind: Kind) -> Int {
+pub fn Order.count_lines(self, sku: Str, kind: Kind) -> Int {
   @lines.count(line => line.goods.kind == kind and line.goods.sku == sku)
 }
 

@@ -3,7 +3,7 @@ part proofs/nearest, proofs/piles, proofs/returns
 
 import ./assignment { gain_limit }
 import ./order { Goods, Kind, Line, Quantity, Sku, has_no_orphans, is_same_product }
-import ./order { lines_of, max_quantity, picks_in_bundle, picks_of, units_of }
+import ./order { line_count_of, max_quantity, picks_in_bundle, picks_of, units_of }
 import ./plan { Change, is_nested, is_under, is_well_formed, lines_after, lines_before, lines_kept }
 import ./plan { max_changes }
 
@@ -37,7 +37,7 @@ fn Tally.plus(self, change: Change) -> Tally {
 // The pile ends up with its requested units or its picked ones, whichever are more, and those that
 // weren't requested are to come back. It only gets new lines if it's had as requested. A bundle's
 // own line has no less than was requested.
-spec fn is_nearest(rows: [Row], pile: Pile) -> Bool {
+spec fn has_nearest_units(rows: [Row], pile: Pile) -> Bool {
   own = rows.filter(row => row.pile == pile)
   if pile.kind == :bundle { return own.all(row => row.quantity >= row.change.wanted()) }
 
@@ -54,9 +54,9 @@ pub fn draft(changes: [Change]) -> List<Row> {
   proved require changes.size <= max_changes
   claim changes_in(result) == changes
   claim every row in result { 0 <= row.to_come_back <= max_changes * max_quantity }
-  claim if is_sound(changes) { are_safe(result) }
-  claim if is_sound(changes) {
-    every pile: Pile { is_nearest(result, pile) }
+  claim if can_be_drafted(changes) { are_safe(result) }
+  claim if can_be_drafted(changes) {
+    every pile: Pile { has_nearest_units(result, pile) }
   }
 
   claim never panics
@@ -96,13 +96,13 @@ pub fn draft(changes: [Change]) -> List<Row> {
   }
 
   prove every at in 0..rows.size {
-    if is_sound(changes) { is_safe_row(rows, at) }
+    if can_be_drafted(changes) { is_safe_row(rows, at) }
   } by {
     row_is_safe(rows, changes, piles, at)
   }
 
   prove every pile: Pile {
-    if is_sound(changes) { is_nearest(rows, pile) }
+    if can_be_drafted(changes) { has_nearest_units(rows, pile) }
   } by {
     pile_is_nearest(rows, changes, piles, pile)
   }

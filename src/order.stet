@@ -54,5 +54,3 @@ pub fn Order.of(lines: [Line]) -> Order {
 
   Order { lines: copy lines }
 }
-
-pub fn Order.picked_units(self) -> Int { @lines.sum(line => Int(line.picked)) }

@@ -1,4 +1,4 @@
-import ./samples { line, lines, order_of }
+import ./samples { line, lines, order_of, picked_units }
 
 test "lines that no warehouse could hold aren't an order" {
   expect order_of("+MUG:1") fails :orphan(0)
@@ -11,7 +11,7 @@ test "lines that no warehouse could hold aren't an order" {
 test "the sequence of lines, and what's picked, make no difference to the goods" {
   one = order_of("TEA:1 TEA:2/2 *KIT:1 +MUG:1 +LID:1 *KIT:1 +MUG:2")
   expect one.has_same_goods(order_of("*KIT:1 +MUG:2/1 TEA:2 *KIT:1 +LID:1 +MUG:1 TEA:1"))
-  expect one.picked_units() == 2
+  expect picked_units(one) == 2
 }
 
 test "any other difference does" {

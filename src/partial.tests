@@ -1,5 +1,5 @@
-// Compares the nearest order with a model, which follows the rules in NOTES.md word for word, tries
-// every pairing and calls none of the writer's code.
+// Compares the nearest order with a model, which follows the rules in NOTES.md and README.md word
+// for word, tries every pairing and calls none of the writer's code.
 import random
 import ./amendment { decide, decide_nearest }
 import ./order { Line, Order }
@@ -146,7 +146,7 @@ fn nearest_outcomes(current: Order, requested: Order) -> List<Outcome> {
   outcomes
 }
 
-fn expect_nearest(current: Order, requested: Order) {
+fn expect_model_agrees(current: Order, requested: Order) {
   outcomes = nearest_outcomes(current, requested)
   decision = decide_nearest(current, requested)
   if outcomes[0].is_as_requested {
@@ -179,13 +179,13 @@ test "the nearest order is one that trying every pairing finds, and is final" (
   current: Entries,
   requested: Entries,
 ) {
-  expect_nearest(generated_order(current, true), generated_order(requested, false))
+  expect_model_agrees(generated_order(current, true), generated_order(requested, false))
 }
 
 test "and so it is when many bundles share a SKU" (seed: u64) {
   var rng = random.new(seed)
   for _ in 0..10 {
     current = drawn_order(edit rng, true)
-    expect_nearest(current, drawn_order(edit rng, false))
+    expect_model_agrees(current, drawn_order(edit rng, false))
   }
 }

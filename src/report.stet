@@ -61,7 +61,7 @@ fn returns_text(returns: [Return], amended: Order) -> List<Text> {
 
 fn bundle_text(amended: Order, index: Int) -> Text {
   sku = amended.lines[index].goods.sku
-  if amended.count(sku, :bundle) == 1 { return "bundle {sku}" }
+  if amended.count_lines(sku, :bundle) == 1 { return "bundle {sku}" }
   "bundle {sku} at line {index + 1} of the amended order"
 }
 

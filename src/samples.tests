@@ -32,6 +32,8 @@ pub fn lines(words: Str) -> List<Line> { words.words().map(word => line(word)) }
 
 pub fn order_of(words: Str) -> Order { Order.of(lines(words)) }
 
+pub fn picked_units(order: Order) -> Int { order.lines.sum(line => Int(line.picked)) }
+
 pub fn file_json(entries: [Text]) -> Text { "[{entries.join(",")}]" }
 
 // An entry in the file of requests, from lines that are written as above.

@@ -90,7 +90,7 @@ pub spec fn pair_score(block: [Line], wanted: [Line]) -> Score {
 
 // No series of edits, in any sequence, can spare the picks where no matching does.
 pub proof fn edits_do_no_better(current: [Line], requested: [Line], edits: [Edit]) {
-  require is_sound(current), not is_component_at(requested, 0)
+  require could_be_order(current), not is_component_at(requested, 0)
   require are_allowed(current, edits), same_goods(replayed(current, edits), requested)
   claim best_score(blocks_of(current), blocks_of(requested)).refusals == 0
 

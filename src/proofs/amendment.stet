@@ -74,10 +74,10 @@ proof fn rows_loosen_alike(rows: [Row], requested: [Line]) {
 
   changes = nearest.changes_in(rows)
   prove every line in nearest.lines_left(rows) {
-    if lines_of(nearest.lines_left(rows), line.goods.sku, :bundle)
-          < lines_of(lines_before(changes), line.goods.sku, :bundle)
-        and lines_of(nearest.lines_left(rows), line.goods.sku, :item)
-          > lines_of(lines_before(changes), line.goods.sku, :item) {
+    if line_count_of(nearest.lines_left(rows), line.goods.sku, :bundle)
+          < line_count_of(lines_before(changes), line.goods.sku, :bundle)
+        and line_count_of(nearest.lines_left(rows), line.goods.sku, :item)
+          > line_count_of(lines_before(changes), line.goods.sku, :item) {
       loosens_a_bundle(lines_before(changes), lines_after(changes))
     }
   } by {

@@ -81,7 +81,7 @@ spec fn is_searched(gains: Gains, columns: [Column], row: Int, done: Int) -> Boo
     }
 }
 
-spec fn is_nearest(columns: [Column], at: Int) -> Bool {
+spec fn has_least_distance(columns: [Column], at: Int) -> Bool {
   0 <= at < columns.size
     and every i in at..columns.size { columns[at].distance <= columns[i].distance }
 }
@@ -155,13 +155,17 @@ proof fn swap_keeps_search(gains: Gains, before: [Column], after: [Column], row:
 }
 
 proof fn one_more_is_searched(gains: Gains, before: [Column], after: [Column], row: Int, at: Int) {
-  require is_stable(gains, before), is_searched(gains, before, row, at), is_nearest(before, at)
+  require is_stable(gains, before),
+    is_searched(gains, before, row, at),
+    has_least_distance(before, at)
   require before[at].holder is not none, is_shortened(gains, after, before, at, before.size)
   claim is_searched(gains, after, row, at + 1)
 }
 
 proof fn way_is_free(gains: Gains, before: [Column], after: [Column], row: Int, end: Int) {
-  require is_stable(gains, before), is_searched(gains, before, row, end), is_nearest(before, end)
+  require is_stable(gains, before),
+    is_searched(gains, before, row, end),
+    has_least_distance(before, end)
   require before[end].holder is none, is_repriced(after, before, before[end].distance, end)
   claim is_stable(gains, after) and has_free_way(gains, after, row, end)
   claim indexes(after) == indexes(before) and holders(after) == holders(before)

@@ -234,7 +234,7 @@ proof fn all_are_added(requested: [[Line]], columns: [Place], indexes: [Int]) {
 
 proof fn blocks_are_short(all: [[Line]]) {
   claim every block in all { block.size <= line_count(all) }
-  claim line_count(all) == lines_of(all).size
+  claim line_count(all) == flattened(all).size
 
   if all.size > 0 { blocks_are_short(all[..all.size - 1]) }
 }

@@ -125,8 +125,8 @@ pub proof fn same_goods_loosen_alike(before: [Line], a: [Line], b: [Line]) {
   if not same_goods(a, b) { return }
   same_goods_have_same_lines(a, b)
   prove every line in a {
-    lines_of(a, line.goods.sku, :bundle) == lines_of(b, line.goods.sku, :bundle)
-      and lines_of(a, line.goods.sku, :item) == lines_of(b, line.goods.sku, :item)
+    line_count_of(a, line.goods.sku, :bundle) == line_count_of(b, line.goods.sku, :bundle)
+      and line_count_of(a, line.goods.sku, :item) == line_count_of(b, line.goods.sku, :item)
   }
 
   prove every line in a { goods_of(b).has(line.goods) }

@@ -2,7 +2,7 @@
 // joined together, since each requested block comes up just once.
 part of matching
 
-spec fn lines_of(all: [[Line]]) -> [Line] { all.flat_map(block => block) }
+spec fn flattened(all: [[Line]]) -> [Line] { all.flat_map(block => block) }
 
 spec fn have_heads(all: [[Line]]) -> Bool {
   every block in all { block.size > 0 }
@@ -43,7 +43,7 @@ spec fn line_up(a: [[Line]], b: [[Line]]) -> Bool {
 // The changes turn the blocks `from` into the blocks `to`, in that sequence.
 spec fn turns(changes: [Change], from: [[Line]], to: [[Line]]) -> Bool {
   opaque
-  converts(changes, lines_of(from), lines_of(to))
+  converts(changes, flattened(from), flattened(to))
     and if are_whole(from) and are_whole(to) {
       stands_alone(changes) and line_up(blocks_of(lines_after(changes)), to)
     }
@@ -52,7 +52,7 @@ spec fn turns(changes: [Change], from: [[Line]], to: [[Line]]) -> Bool {
 // The same, in any sequence.
 spec fn rearranges(changes: [Change], from: [[Line]], to: [[Line]]) -> Bool {
   after = blocks_of(lines_after(changes))
-  converts(changes, lines_of(from), lines_of(to))
+  converts(changes, flattened(from), flattened(to))
     and if are_whole(from) and are_whole(to) {
       stands_alone(changes)
         and every block in after + to { copies(after, block) == copies(to, block) }
@@ -61,7 +61,7 @@ spec fn rearranges(changes: [Change], from: [[Line]], to: [[Line]]) -> Bool {
 
 proof fn blocks_are_whole(lines: [Line]) {
   require has_no_orphans(lines)
-  claim are_whole(blocks_of(lines)) and lines_of(blocks_of(lines)) == lines
+  claim are_whole(blocks_of(lines)) and flattened(blocks_of(lines)) == lines
   claim if lines.last() is some(last) {
     blocks_of(lines).last() is some(block) and block.last() == last
   }
@@ -96,7 +96,7 @@ proof fn addition_turns(changes: [Change], block: [Line]) {
 }
 
 proof fn singly_joined(lines: [Line]) {
-  claim lines_of(singly(lines)) == lines
+  claim flattened(singly(lines)) == lines
 
   if lines.size > 0 { singly_joined(lines[..lines.size - 1]) }
 }
@@ -163,8 +163,8 @@ proof fn turns_join(
   claim turns(a + b, a_from + b_from, a_to + b_to)
 
   prove goods_of(lines_after(a + b)) == goods_of(lines_after(a)) + goods_of(lines_after(b))
-  prove goods_of(lines_of(a_to + b_to)) == goods_of(lines_of(a_to)) + goods_of(lines_of(b_to))
-  prove converts(a + b, lines_of(a_from + b_from), lines_of(a_to + b_to))
+  prove goods_of(flattened(a_to + b_to)) == goods_of(flattened(a_to)) + goods_of(flattened(b_to))
+  prove converts(a + b, flattened(a_from + b_from), flattened(a_to + b_to))
 
   if are_whole(a_from + b_from) and are_whole(a_to + b_to) {
     stand_together(a, b)
@@ -297,7 +297,7 @@ proof fn same_copies(a: [[Line]], b: [[Line]], block: [Line]) {
 }
 
 proof fn count_by_blocks(all: [[Line]], line: Line) {
-  claim lines_of(all).count_of(line) == all.sum(block => block.count_of(line))
+  claim flattened(all).count_of(line) == all.sum(block => block.count_of(line))
 
   if all.size > 0 { count_by_blocks(all[..all.size - 1], line) }
 }
@@ -309,14 +309,14 @@ proof fn all_are_turned(changes: [Change], current: [[Line]], requested: [[Line]
 
   placed = chosen(requested, indexes)
   prove chosen(requested, range_list(0, requested.size)) == requested
-  prove every line in lines_of(placed) + lines_of(requested) {
-    lines_of(placed).count_of(line) == lines_of(requested).count_of(line)
+  prove every line in flattened(placed) + flattened(requested) {
+    flattened(placed).count_of(line) == flattened(requested).count_of(line)
   } by {
     count_by_blocks(placed, line)
   }
 
-  prove is_permutation(lines_of(placed), lines_of(requested))
-  prove is_permutation(goods_of(lines_of(placed)), goods_of(lines_of(requested)))
+  prove is_permutation(flattened(placed), flattened(requested))
+  prove is_permutation(goods_of(flattened(placed)), goods_of(flattened(requested)))
   if are_whole(current) and are_whole(requested) {
     prove are_whole(placed)
     after = blocks_of(lines_after(changes))

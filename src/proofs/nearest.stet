@@ -88,7 +88,7 @@ spec fn are_rows_of(rows: [Row], changes: [Change], piles: [Pile]) -> Bool {
     and every at, row in rows { is_row_of(row, changes, piles, at) }
 }
 
-pub spec fn is_sound(changes: [Change]) -> Bool {
+pub spec fn can_be_drafted(changes: [Change]) -> Bool {
   is_nested(changes) and every change in changes { change.picked() <= change.held() }
 }
 
@@ -146,7 +146,7 @@ proof fn nothing_is_wanted(changes: [Change], piles: [Pile], pile: Pile, end: In
 }
 
 proof fn row_is_safe(rows: [Row], changes: [Change], piles: [Pile], at: Int) {
-  require is_sound(changes), are_rows_of(rows, changes, piles), 0 <= at < rows.size
+  require can_be_drafted(changes), are_rows_of(rows, changes, piles), 0 <= at < rows.size
   claim is_safe_row(rows, at)
 
   sums_grow(changes, piles, piles[at], at + 1, changes.size)

@@ -56,8 +56,8 @@ proof fn pile_so_far(rows: [Row], changes: [Change], piles: [Pile], pile: Pile, 
 }
 
 proof fn pile_is_nearest(rows: [Row], changes: [Change], piles: [Pile], pile: Pile) {
-  require is_sound(changes), are_rows_of(rows, changes, piles)
-  claim is_nearest(rows, pile)
+  require can_be_drafted(changes), are_rows_of(rows, changes, piles)
+  claim has_nearest_units(rows, pile)
 
   if pile.kind != :bundle { pile_so_far(rows, changes, piles, pile, rows.size) }
 }
@@ -66,7 +66,7 @@ proof fn pile_is_nearest(rows: [Row], changes: [Change], piles: [Pile], pile: Pi
 pub spec fn is_finished(rows: [Row]) -> Bool {
   rows.size <= max_changes
     and are_safe(rows)
-    and (every pile: Pile { is_nearest(rows, pile) })
+    and (every pile: Pile { has_nearest_units(rows, pile) })
     and every row in rows { row.quantity <= max_quantity }
 }
 
@@ -104,10 +104,10 @@ proof fn lines_of_rows(rows: [Row], sku: Str, kind: Kind) {
   claim units_of(lines_left(rows), sku, kind) == units_in(own).held
   claim picks_of(lines_left(rows), sku, kind) == units_in(own).picked
   claim units_of(lines_after(changes_in(rows)), sku, kind) == units_in(own).wanted
-  claim lines_of(lines_left(rows), sku, kind) == own.count(row => row.quantity > 0)
-  claim lines_of(lines_after(changes_in(rows)), sku, kind)
+  claim line_count_of(lines_left(rows), sku, kind) == own.count(row => row.quantity > 0)
+  claim line_count_of(lines_after(changes_in(rows)), sku, kind)
     == own.count(row => row.change.wanted() > 0)
-  claim lines_of(lines_before(changes_in(rows)), sku, kind)
+  claim line_count_of(lines_before(changes_in(rows)), sku, kind)
     == own.count(row => row.change is not :added(_))
 
   if rows.last() is some(last) {
@@ -147,7 +147,7 @@ proof fn one_more_bundle(rows: [Row], sku: Sku, head: Int) {
 }
 
 proof fn bundles_add_up(rows: [Row], sku: Sku, end: Int) {
-  require 0 <= end <= max_changes, every pile: Pile { is_nearest(rows, pile) }
+  require 0 <= end <= max_changes, every pile: Pile { has_nearest_units(rows, pile) }
 
   spec units = units_in(components_above(rows, sku, end))
   claim units.held == units.wanted + units.back and 0 <= units.back <= units.picked
@@ -158,7 +158,7 @@ proof fn bundles_add_up(rows: [Row], sku: Sku, end: Int) {
     bundles_add_up(rows, sku, end - 1)
     one_more_bundle(rows, sku, end - 1)
     pile = Pile { sku, kind: :component, bundle_row: end - 1 }
-    prove is_nearest(rows, pile)
+    prove has_nearest_units(rows, pile)
     own = units_in(in_pile(rows, pile))
     prove own.wanted >= 0 and own.picked >= 0
     prove own.held == own.wanted + own.back and 0 <= own.back <= own.picked
@@ -198,9 +198,11 @@ pub proof fn lines_add_up(rows: [Row], sku: Str) {
   require is_finished(rows), is_well_formed(changes_in(rows))
 
   spec wanted = lines_after(changes_in(rows))
-  claim lines_of(lines_left(rows), sku, :bundle) >= lines_of(wanted, sku, :bundle)
-  claim lines_of(lines_left(rows), sku, :item)
-    <= max(lines_of(wanted, sku, :item), lines_of(lines_before(changes_in(rows)), sku, :item))
+  claim line_count_of(lines_left(rows), sku, :bundle) >= line_count_of(wanted, sku, :bundle)
+  claim line_count_of(lines_left(rows), sku, :item) <= max(
+    line_count_of(wanted, sku, :item),
+    line_count_of(lines_before(changes_in(rows)), sku, :item),
+  )
 
   rows_are_plain(rows)
   lines_of_rows(rows, sku, :bundle)
@@ -208,6 +210,6 @@ pub proof fn lines_add_up(rows: [Row], sku: Str) {
   own = of_product(rows, sku, :item)
   if own.first() is some(first) {
     prove own == in_pile(rows, first.pile)
-    prove is_nearest(rows, first.pile)
+    prove has_nearest_units(rows, first.pile)
   }
 }

@@ -63,12 +63,13 @@ spec fn thinned(block: [Line]) -> [Line] {
   [bare(head)] + picks_in(block[1..])
 }
 
-spec fn picks_of(blocks: [[Line]]) -> [[Line]] {
+// The blocks that have picks, each thinned.
+spec fn picked_blocks(blocks: [[Line]]) -> [[Line]] {
   blocks.flat_map(block => if picked_lines(block) > 0 { [thinned(block)] } else { [] })
 }
 
 proof fn picks_singly(lines: [Line]) {
-  claim picks_of(singly(lines)) == singly(picks_in(lines))
+  claim picked_blocks(singly(lines)) == singly(picks_in(lines))
   claim picked_lines(picks_in(lines)) == picked_lines(lines)
 
   if lines.size > 0 { picks_singly(lines[..lines.size - 1]) }
@@ -81,7 +82,7 @@ proof fn thinned_has_the_picks(block: [Line]) {
 }
 
 proof fn only_picks_matter(current: [[Line]], requested: [[Line]]) {
-  claim can_spare(current, requested) == can_spare(picks_of(current), requested)
+  claim can_spare(current, requested) == can_spare(picked_blocks(current), requested)
   decreases (line_count(current), current.size)
 
   if current.last() is some(block) {
@@ -95,13 +96,13 @@ proof fn only_picks_matter(current: [[Line]], requested: [[Line]]) {
         one_more_spares(rest, requested, at)
       }
     } else {
-      prove picks_of(current) == picks_of(rest) + [thinned(block)]
-      choices_spare(picks_of(current), requested, requested.size)
+      prove picked_blocks(current) == picked_blocks(rest) + [thinned(block)]
+      choices_spare(picked_blocks(current), requested, requested.size)
       picks_singly(block[1..])
       prove every at in 0..requested.size {
         fits(block, requested[at]) == fits(thinned(block), requested[at])
           and can_spare(rest, requested.without(at))
-            == can_spare(picks_of(rest), requested.without(at))
+            == can_spare(picked_blocks(rest), requested.without(at))
       } by {
         only_picks_matter(rest, requested.without(at))
         if requested[at].size > 0 {
@@ -116,7 +117,9 @@ spec fn none_overpicked(lines: [Line]) -> Bool {
   every line in lines { line.picked <= line.goods.quantity }
 }
 
-spec fn is_sound(lines: [Line]) -> Bool { none_overpicked(lines) and not is_component_at(lines, 0) }
+spec fn could_be_order(lines: [Line]) -> Bool {
+  none_overpicked(lines) and not is_component_at(lines, 0)
+}
 
 spec fn has_one_head(block: [Line]) -> Bool {
   block.size > 0 and every at, line in block { (line.goods.kind == :component) == (at > 0) }
@@ -213,7 +216,7 @@ proof fn outline_by_blocks(lines: [Line]) {
 }
 
 proof fn picks_by_outline(blocks: [[Line]]) {
-  claim picks_of(blocks)
+  claim picked_blocks(blocks)
     == blocks.map(block => thinned(block)).filter(block => picked_lines(block) > 0)
 
   if blocks.last() is some(last) {
@@ -224,7 +227,7 @@ proof fn picks_by_outline(blocks: [[Line]]) {
 
 proof fn unpicked_head(above: [Line], head: Line, below: [Line]) {
   require head.picked == 0, head.goods.kind != :component, not is_component_at(below, 0)
-  claim picks_of(blocks_of(above + [head] + below)) == picks_of(blocks_of(above + below))
+  claim picked_blocks(blocks_of(above + [head] + below)) == picked_blocks(blocks_of(above + below))
 
   order.blocks_join(above, below)
   order.blocks_join(above + [head], below)
@@ -232,15 +235,15 @@ proof fn unpicked_head(above: [Line], head: Line, below: [Line]) {
 }
 
 proof fn edit_keeps_picks(lines: [Line], step: Edit) {
-  require is_sound(lines), is_allowed(lines, step)
-  claim is_sound(edited(lines, step))
-  claim picks_of(blocks_of(edited(lines, step))) == picks_of(blocks_of(lines))
+  require could_be_order(lines), is_allowed(lines, step)
+  claim could_be_order(edited(lines, step))
+  claim picked_blocks(blocks_of(edited(lines, step))) == picked_blocks(blocks_of(lines))
 
   at = step.index
   after = edited(lines, step)
   if step.action != :insert { prove lines == lines[..at] + [lines[at]] + lines[at + 1..] }
   prove lines == lines[..at] + lines[at..]
-  prove is_sound(after)
+  prove could_be_order(after)
   if step.action == :set_quantity or step.goods.kind == :component {
     prove outline(after) == outline(lines)
     outline_by_blocks(lines)
@@ -255,9 +258,9 @@ proof fn edit_keeps_picks(lines: [Line], step: Edit) {
 }
 
 proof fn edits_keep_picks(lines: [Line], edits: [Edit]) {
-  require is_sound(lines), are_allowed(lines, edits)
-  claim is_sound(replayed(lines, edits))
-  claim picks_of(blocks_of(replayed(lines, edits))) == picks_of(blocks_of(lines))
+  require could_be_order(lines), are_allowed(lines, edits)
+  claim could_be_order(replayed(lines, edits))
+  claim picked_blocks(blocks_of(replayed(lines, edits))) == picked_blocks(blocks_of(lines))
 
   if edits.last() is some(last) {
     earlier = edits[..edits.size - 1]
