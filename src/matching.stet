@@ -6,7 +6,7 @@ part pairing, proofs/cheapest, proofs/matching
 
 import ./assignment { Assignment, Gain, Place, are_mutual, gain, is_best }
 import ./nearest
-import ./order { Kind, Line, Order, max_lines }
+import ./order { Line, Order, Product, max_lines }
 import ./order {
   blocks_of, copies, goods_of, has_no_orphans, is_component_at, is_same_product, same_goods,
 }
@@ -209,7 +209,7 @@ fn find_partners(current: [Block], requested: [Block]) -> Assignment {
   for product, rows in by_product {
     invariant are_exact(current, requested, found.rows, found.columns)
     invariant every at, block in current {
-      _rest.has((block[0].goods.sku, block[0].goods.kind))
+      _rest.has(block[0].goods.product())
         or is_covered(current, requested, found.rows, found.columns, at)
     }
 
@@ -248,8 +248,6 @@ fn copy_places(places: [Place], indexes: [Int], partners: [Int], edit all: [Plac
   }
 }
 
-type Product = (Text, Kind)
-
 fn indexes_by_product(all: [Block]) -> Map<Product, List<Int>> {
   proved require have_heads(all)
   claim every product: Product { lists_product(result.get(product) else [], all, product) }
@@ -260,8 +258,7 @@ fn indexes_by_product(all: [Block]) -> Map<Product, List<Int>> {
       lists_product(indexes.get(product) else [], all[..at], product)
     }
 
-    goods = block[0].goods
-    indexes.get_or_insert((goods.sku, goods.kind), []).push(at)
+    indexes.get_or_insert(block[0].goods.product(), []).push(at)
   }
 
   indexes

@@ -21,7 +21,9 @@ pub data Goods { sku: Sku, kind: Kind, quantity: Quantity }
 pub data Line { goods: Goods, picked: Picked = 0 }
 
 // No edit can change this part of a line.
-pub fn Goods.product(self) -> (Str, Kind) { (@sku, @kind) }
+pub data Product { sku: Str, kind: Kind }
+
+pub fn Goods.product(self) -> Product { Product { sku: @sku, kind: @kind } }
 
 pub type Order { pub readonly lines: List<Line> }
   claim @lines.size <= max_lines

@@ -29,7 +29,7 @@ fn nearest_partners(current: [Block], requested: [Block]) -> Assignment {
   for product, rows in indexes_by_product(current) {
     invariant is_matching(current, requested, found.rows, found.columns)
 
-    if product.1 != :bundle { continue }
+    if product.kind != :bundle { continue }
     columns = candidates.get(product) else continue
     if rows.all(row => spares_picks(current[row], found.rows[row], requested)) { continue }
 

@@ -132,7 +132,7 @@ fn Outcome.rank(self) -> (Bool, Int, Int) { (not @is_as_requested, @units_back, 
 fn loose(order: Order) -> List<Line> { order.lines.filter(line => line.goods.kind == :item) }
 
 fn bundles(order: Order, sku: Str) -> List<List<Line>> {
-  blocks(order.lines).filter(block => block[0].goods.product() == (sku, :bundle))
+  blocks(order.lines).filter(block => block[0].goods.sku == sku and block[0].goods.kind == :bundle)
 }
 
 // There's more than one if pairings tie.

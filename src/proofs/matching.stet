@@ -343,7 +343,7 @@ spec fn is_matching(
 }
 
 spec fn has_product(block: [Line], product: Product) -> Bool {
-  block.size > 0 and block[0].goods.sku == product.0 and block[0].goods.kind == product.1
+  block.size > 0 and block[0].goods.sku == product.sku and block[0].goods.kind == product.kind
 }
 
 spec fn are_indexes(indexes: [Int], size: Int) -> Bool {
