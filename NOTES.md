@@ -24,12 +24,11 @@
 
 ## Other rules
 - The widths of a record's fields are the program's only limits on size.
-- Without `--nearest`, one refused change stops its whole order. Other orders in the same file go ahead.
 - The sequence of lines is no part of a request, so one that only rearranges lines is unchanged.
 - Picks never pass between lines. Merging two picked lines of one SKU, or moving a picked component out
   of its bundle, is refused.
-- A component's quantity is the total to pick, and changing its bundle's quantity doesn't change it.
-  So lowering KIT x2 to x1 is accepted, picked or not, when the request keeps the components' totals.
+- Changing a bundle's quantity doesn't change its components'. So lowering KIT x2 to x1 is accepted,
+  picked or not, when the request keeps the components' totals.
 - Lines that stay keep their sequence. A new line goes after the line before it in the request, or
   after the whole bundle if that's a bundle.
 - Deletions come first, from the bottom up, and then insertions and new quantities, from the top down.
@@ -40,8 +39,7 @@
   the choice is arbitrary, but the same on every run.
 - A bundle has no picks of its own, and may have no components.
 - An empty `requested` list cancels the whole order. A missing one is an error.
-- A file is wrong input if it has an unknown field, or lists an order twice. Any wrong input rejects the
-  whole file, with or without `--nearest`.
+- A file is wrong input if it has an unknown field, or lists an order twice.
 - In the rule against a bundle that would become a loose item, picks make no difference, components
   aren't loose items, and `"components": []` is a bundle. The message names the first such order, and
   the first such SKU among its requested loose items.
@@ -65,7 +63,7 @@
   deleted. Extra units go on the last line. What's picked beyond the requested total is to come back.
 - The bundles of each SKU are taken together. If they can't be had as requested, as many as possible are
   paired with requested ones, so as to leave the fewest units to come back, and then the fewest records.
-  A tie goes the same way on every run, without regard to the limits below.
+  A tie goes the same way on every run, without regard to the limits on lines and units.
 - A paired bundle takes the requested quantity, and each SKU among its components goes as a loose one
   does. A leftover requested bundle is inserted. A leftover current bundle is deleted if it has no picks.
   Otherwise it keeps only its picked units, which all come back.
